@@ -1,0 +1,38 @@
+const start = Moment.from_seconds(1000)
+
+test "a burst may use the whole limit, and then waits for a whole period" {
+  var window = Window(Rate { segments: 2, period: 10s })
+  window.count(start)
+  expect window.has_room(start)
+
+  window.count(start + 3s)
+  expect not window.has_room(start + 10s - 1us) and window.has_room(start + 10s)
+  expect [0, 1, 2, 3].map(ahead => window.wait_behind(ahead, start + 4s)) == [6s, 9s, 16s, 19s]
+}
+
+test "a segment that seems to be older than the last doesn't make room early" {
+  var window = Window(Rate { segments: 1, period: 10s })
+  window.count(start)
+  window.count(start - 1h)
+  expect window.wait_behind(0, start) == 10s
+}
+
+test "a prediction is when a sender that tries every second gets its turn" (
+  limit: u8,
+  gaps: List<u8>,
+) {
+  rate = Rate { segments: limit % 4 + 1, period: 5s }
+  var window = Window(rate), now = start, sent = List<Moment>()
+  for gap in gaps {
+    window.count(now)
+    sent.push(now)
+    now += 1s * (gap % 4)
+  }
+
+  asked_at = now
+  for ahead in 0..10 {
+    while sent.count(at => now - at < 5s) >= rate.segments { now += 1s }
+    sent.push(now)
+    expect window.wait_behind(ahead, asked_at) == now - asked_at
+  }
+}
