@@ -2,7 +2,7 @@
 import ./alphabet { Alphabet }
 import ./events { Event, Refusal, Refused }
 import ./inputs { Input, Submission }
-import ./rules { Now }
+import ./rules { Call, Now }
 import ./state { State }
 
 pub type Dispatcher { letters: Alphabet, known: State, unsaved: List<Event> = [] }
@@ -14,21 +14,22 @@ pub fn Dispatcher.new(take letters: Alphabet, take known: State) -> Dispatcher {
 // Returns the events since the last call, for the log.
 pub fn Dispatcher.take_events(edit self) -> List<Event> { replace(edit @unsaved, []) }
 
-fn Dispatcher.record(edit self, take event: Event) {
-  @known.apply(event) catch _ { panic("the dispatcher's own events fit its state") }
+fn Dispatcher.record(edit self, take event: Event, now: Now) {
+  @known.apply(event, now.steady) catch _ { panic("the dispatcher's own events fit its state") }
   @unsaved.push(event)
 }
 
 pub fn Dispatcher.handle(edit self, input: Input, now: Now) {
+  @expire(now)  // What has expired mustn't count in a prediction.
   match input {
-    :message(submission) => @record(@admission(submission, now))
+    :message(submission) => @record(@admission(submission, now), now)
   }
 }
 
 // Decides whether a message is queued, and where.
 fn Dispatcher.admission(self, submission: Submission, now: Now) -> Event {
   Submission { id, to, text, expires } = submission
-  if @known.messages.has(id) { return :duplicate(events.Duplicate { id }) }
+  if @known.ids.has(id) { return :duplicate(events.Duplicate { id }) }
 
   alphabet.Measured { encoding, segments, .. } = @letters.measure(text) catch e {
     return :refused(Refused { id, reason: refusal_for(e) })
@@ -48,4 +49,70 @@ table refusal_for(problem: alphabet.Unsendable) -> Refusal {
   :empty_text          => :empty_text
   :unknown_character   => :unknown_character
   :character_too_large => :character_too_large
+}
+
+// Gives a message its outcome, if it has reached one. One that's in a call waits for the answer.
+fn Dispatcher.review(edit self, id: Str, now: Now) {
+  message = @known.messages[id]
+  if message.is_in_call { return }
+
+  if message.segments_left() == 0 {
+    @record(:sent(events.Sent { id, segments: message.segments_sent }), now)
+  } else if rules.obstacle(message, now) is some(reason) {
+    dropped = events.Dropped { id, reason, segments_sent: message.segments_sent }
+    @record(if message.is_in_doubt { :unconfirmed(dropped) } else { :unsent(dropped) }, now)
+  }
+}
+
+fn Dispatcher.expire(edit self, now: Now) {
+  while @known.expiries.first() is some((expires, id)) and expires <= now.wall { @review(id, now) }
+}
+
+// Returns the calls that are due. Save the events before making them, and `finish` each one.
+pub fn Dispatcher.start_calls(edit self, now: Now) -> List<Call> {
+  @expire(now)
+  calls = @known.lines.filter_map((number, _) => rules.next_call(@known, number, now))
+  for call in calls {
+    @record(:sending(events.Sending { id: call.id, part: call.part, from: call.from }), now)
+  }
+
+  calls
+}
+
+// How a call ended.
+pub data Report { id: Text, answer: events.Answer, detail: Text, retry_after: Duration = 0s }
+
+pub fn Dispatcher.finish(edit self, report: Report, now: Now) {
+  Report { id, answer, detail, retry_after } = report
+  message = @known.messages[id]
+  pause = match answer {
+    :accepted | :rejected => 0s
+    :deferred | :lost => max(retry_after, rules.backoff(message.failures))
+  }
+
+  part = message.segments_sent + 1
+  @record(:answered(events.Answered { id, part, answer, detail, pause_ms: pause.ms() }), now)
+  @review(id, now)
+}
+
+// How long it is until `start_calls` has something to do, if nothing else happens.
+pub fn Dispatcher.idle_time(self, now: Now) -> Duration {
+  var idle = if @known.expiries.first() is some((expires, _)) {
+    expires - now.wall
+  } else {
+    forever
+  }
+
+  for _, line in @known.lines {
+    if line.queue.first() is some(first) and not @known.messages[first.value].is_in_call {
+      idle = min(idle, rules.wait_behind(line, 0, now))
+    }
+  }
+
+  idle
+}
+
+// Whether any number has something to send.
+pub fn Dispatcher.has_work(self) -> Bool {
+  @known.lines.any((_, line) => line.is_in_service and not line.queue.is_empty())
 }

@@ -37,6 +37,22 @@ fn Bench.submit(edit self, id: Str, to: Str, text: Str = "x", lasts: Duration = 
   @handle(:message(Submission { id, to, text, expires: start + @elapsed + lasts }))
 }
 
+fn Bench.start_calls(edit self) -> List<Call> { @dispatcher.start_calls(@now()) }
+
+fn Bench.answer(edit self, id: Str, answer: events.Answer, retry_after: Duration = 0s) {
+  @dispatcher.finish(Report { id, answer, detail: "", retry_after }, @now())
+}
+
+// Waits for the next thing that's due, and gives this answer to any calls.
+fn Bench.step(edit self, answer: events.Answer = :accepted) {
+  @elapsed += max(@dispatcher.idle_time(@now()), 0s)
+  for call in @start_calls() { @answer(call.id, answer) }
+}
+
+fn Bench.drain(edit self, answer: events.Answer = :accepted) {
+  while @dispatcher.has_work() { @step(answer) }
+}
+
 // The events since the last call, in brief.
 fn Bench.news(edit self) -> Text {
   @dispatcher.take_events().filter_map(event => brief(event)).join("; ")
@@ -48,6 +64,11 @@ fn brief(event: Event) -> Text? {
       "{queued.id} on {queued.from} at {(queued.predicted_start - start).seconds()}"
     :refused(refused) => "{refused.id} refused {refused.reason.name}"
     :duplicate(duplicate) => "{duplicate.id} duplicate"
+    :sending(sending) => "{sending.id}/{sending.part} from {sending.from}"
+    :answered(_) => none
+    :sent(sent) => "{sent.id} sent"
+    :unsent(dropped) => "{dropped.id} unsent {dropped.reason.name}"
+    :unconfirmed(dropped) => "{dropped.id} unconfirmed {dropped.reason.name}"
   }
 }
 
@@ -86,4 +107,71 @@ test "a repeated id, or a text that can't be sent, isn't queued" {
   bench.submit("c", bob, "q")
   expect bench.news()
     == "a on 1 at 0; a duplicate; b refused empty_text; c refused unknown_character"
+}
+
+// ## Sending
+
+test "the limit counts segments, and a message starts when it was predicted to" {
+  var bench = Bench([2])
+  bench.submit("a", ann, "xyzx")
+  bench.submit("b", bob)
+  expect bench.news() == "a on 1 at 0; b on 1 at 20"
+
+  bench.drain()
+  expect bench.news()
+    == "a/1 from 1; a/2 from 1; a/3 from 1; a/4 from 1; a sent; b/1 from 1; b sent"
+  expect bench.elapsed == 20s
+
+  bench.submit("a", ann)
+  expect bench.news() == "a duplicate"
+}
+
+test "at their expiry, a waiting message is dropped and one that has started goes on" {
+  var bench = Bench([9])
+  bench.submit("a", ann, "xy", lasts: 5s)
+  bench.submit("b", bob, lasts: 5s)
+  _ = bench.start_calls()
+  _ = bench.news()
+
+  bench.elapsed = 5s
+  expect bench.start_calls().is_empty() and bench.news() == "b unsent expired"
+  bench.answer("a", :accepted)
+  bench.drain()
+  expect bench.news() == "a/2 from 1; a sent"
+}
+
+test "a first segment is tried again until the expiry, and no later" {
+  (answer, outcome) = each((events.Answer.deferred, "unsent"), (events.Answer.lost, "unconfirmed"))
+  var bench = Bench([9])
+  bench.submit("a", ann, lasts: 7s)
+  bench.drain(answer)  // It tries after 0, 1 and 3 seconds, and would again after 7.
+  expect bench.news() == "a on 1 at 0; a/1 from 1; a/1 from 1; a/1 from 1; a {outcome} expired"
+}
+
+test "a started message doesn't hold up its number for ever" {
+  var bench = Bench([9])
+  bench.submit("a", ann, "xy", lasts: 1s)
+  bench.step()
+  _ = bench.news()
+  bench.drain(:deferred)
+  expect bench.news() == "a/2 from 1; ".repeat(5) + "a unsent carrier_unavailable"
+}
+
+test "a rejected message isn't tried again" {
+  var bench = Bench([9])
+  bench.submit("a", ann, "xy")
+  bench.drain(:rejected)
+  expect bench.news() == "a on 1 at 0; a/1 from 1; a unsent rejected"
+}
+
+test "a pause that the carrier asks for is kept, and counts in predictions" {
+  var bench = Bench([9])
+  bench.submit("a", ann)
+  _ = bench.start_calls()
+  bench.answer("a", :deferred, retry_after: 1m)
+  bench.submit("b", bob)
+  expect bench.news() == "a on 1 at 0; a/1 from 1; b on 1 at 60"
+
+  bench.elapsed = 59s
+  expect bench.start_calls().is_empty()
 }

@@ -1,6 +1,14 @@
 // What the outcome log records. The worker's state is worked out from these events alone.
 
-pub type Event = queued(Queued) | refused(Refused) | duplicate(Duplicate)
+pub type Event =
+  | queued(Queued)
+  | refused(Refused)
+  | duplicate(Duplicate)
+  | sending(Sending)
+  | answered(Answered)
+  | sent(Sent)
+  | unsent(Dropped)
+  | unconfirmed(Dropped)
 
 pub data Queued {
   id: Text,
@@ -22,3 +30,22 @@ pub type Refusal =
   | character_too_large
 
 pub data Duplicate { id: Text }
+
+// A call to the carrier is about to be made. Parts count from 1.
+pub data Sending { id: Text, part: Int, from: Text }
+
+// That call has ended, and its number rests for `pause_ms`.
+pub data Answered { id: Text, part: Int, answer: Answer, detail: Text, pause_ms: Int }
+
+pub type Answer =
+  | accepted
+  | rejected  // The carrier will never take this segment.
+  | deferred  // It didn't take it, but may later.
+  | lost      // There's no telling whether it took it.
+
+pub data Sent { id: Text, segments: Int }
+
+// A message was given up. If it's unconfirmed, the carrier may have taken one segment more.
+pub data Dropped { id: Text, reason: Obstacle, segments_sent: Int }
+
+pub type Obstacle = expired | rejected | carrier_unavailable

@@ -1,13 +1,22 @@
 // The worker's decisions. Each one only reads the state.
-import ./state { Line, State }
+import ./events { Obstacle }
+import ./state { Line, Message, State }
+
+const max_backoff = 30s
+
+// A message that has started outlives its expiry, until a segment has failed this many times.
+const max_failures = 5
 
 // Expiries follow the wall clock. Rate limits follow `steady`, which begins at the wall clock's
 // time and is never set, so that correcting the clock can't release a burst.
 pub data Now { wall: Moment, steady: Moment }
 
 // Predicts how long a message that joins the back of this line waits to start.
-pub fn wait_to_start(line: Line, now: Now) -> Duration {
-  line.window.wait_behind(line.backlog, now.steady)
+pub fn wait_to_start(line: Line, now: Now) -> Duration { wait_behind(line, line.backlog, now) }
+
+pub fn wait_behind(line: Line, ahead: Size, now: Now) -> Duration {
+  resumes = max(line.paused_until else now.steady, now.steady)
+  (resumes - now.steady) + line.window.wait_behind(ahead, resumes)
 }
 
 // Burden is time first, so a fast number takes more than a slow one. The rest spreads recipients
@@ -41,4 +50,59 @@ pub fn least_burdened(lines: Map<Text, Line>, now: Now) -> Text? {
   }
 
   best
+}
+
+// Why the rest of a message can never be sent, if that's so.
+pub fn obstacle(message: Message, now: Now) -> Obstacle? {
+  is_expired = now.wall >= message.expires
+  if message.is_rejected { return :rejected }
+  if message.segments_sent == 0 {
+    // That includes one in doubt, since trying it again might be what starts it.
+    if is_expired { return :expired }
+  }
+
+  if is_expired and message.failures >= max_failures { return :carrier_unavailable }
+  none
+}
+
+// One segment, as it's handed to the carrier.
+pub data Call {
+  id: Text,
+  part: Int,
+  parts: Int,
+  from: Text,
+  to: Text,
+  encoding: Text,
+  text: Text,
+  expires: Moment,
+}
+
+// The segment that a number may send now, if any. Every call to the carrier comes from here.
+pub fn next_call(known: State, number: Str, now: Now) -> Call? {
+  line = try known.lines.get(number)
+  if line.paused_until is some(resumes) and now.steady < resumes { return none }
+  if not line.window.has_room(now.steady) { return none }
+
+  // A message stays first until it ends, so a number has one call open at most.
+  id = (try line.queue.first()).value
+  message = known.messages[id]
+  if message.is_in_call or obstacle(message, now) is not none { return none }
+
+  Message { to, encoding, expires, segments, segments_sent, .. } = message
+  text = segments[segments_sent]
+  Call {
+    id,
+    part: segments_sent + 1,
+    parts: segments.size,
+    from: number,
+    to,
+    encoding,
+    text,
+    expires,
+  }
+}
+
+// How long a number rests after a failure: 1 s, and twice as long for each earlier one.
+pub fn backoff(earlier_failures: Size) -> Duration {
+  if earlier_failures < 5 { 1s * (1 << earlier_failures) } else { max_backoff }
 }

@@ -1,5 +1,5 @@
 // All that the worker knows. Only `apply` changes it, so replaying the log rebuilds it.
-import sorted { SortedMap }
+import sorted { SortedMap, SortedSet }
 import ./events { Event }
 import ./pace { Window }
 import ./pool { Pool }
@@ -8,6 +8,9 @@ pub type State {
   pub readonly lines: Map<Text, Line>,                // By sending number, in the pool's order.
   pub readonly homes: Map<Text, Text> = Map(),        // The number that each recipient hears from.
   pub readonly messages: Map<Text, Message> = Map(),  // Those that are still queued, by id.
+  pub readonly ids: Set<Text> = Set(),                // Every id that has been queued.
+  // The expiry and id of each message that hasn't started, and isn't in a call.
+  pub readonly expiries: SortedSet<(Moment, Text)> = SortedSet(),
   next_ticket: Int = 0,
 }
 
@@ -18,6 +21,7 @@ pub data Line {
   queue: SortedMap<Int, Text> = SortedMap(),  // Message ids, by ticket.
   backlog: Size = 0,                          // The segments that the queue has yet to send.
   recipients: Size = 0,
+  paused_until: Moment? = none,
 }
 
 pub data Message {
@@ -27,7 +31,15 @@ pub data Message {
   encoding: Text,
   segments: List<Text>,
   ticket: Int = 0,  // Its place in its line's queue.
+  segments_sent: Size = 0,
+  // The rest is about its next segment.
+  is_in_call: Bool = false,
+  is_in_doubt: Bool = false,  // An answer was lost, so the carrier may have it.
+  is_rejected: Bool = false,
+  failures: Size = 0,
 }
+
+pub fn Message.segments_left(self) -> Int { @segments.size - @segments_sent }
 
 // The event can't follow the ones before it.
 pub data Misfit {}
@@ -41,15 +53,20 @@ pub fn State.new(senders: Pool) -> State {
   }
 }
 
-pub fn State.apply(edit self, event: Event) {
+// `at` is a time on the clock that the rate limits follow.
+pub fn State.apply(edit self, event: Event, at: Moment) {
   match event {
     :queued(queued) => @add_message(queued)
+    :sending(sending) => @begin_call(sending)
+    :answered(answered) => @end_call(answered, at)
+    :sent(sent) => _ = @dequeue(sent.id)
+    :unsent(dropped) | :unconfirmed(dropped) => _ = @dequeue(dropped.id)
     :refused(_) | :duplicate(_) => {}
   }
 }
 
 fn State.add_message(edit self, queued: events.Queued) {
-  if @messages.has(queued.id) { fail Misfit {} }
+  if not @ids.add(queued.id) { fail Misfit {} }
 
   events.Queued { id, to, from, expires, encoding, segments, .. } = queued
   @enqueue(id, Message { to, from, expires, encoding, segments })
@@ -67,5 +84,51 @@ fn State.enqueue(edit self, id: Str, take message: Message) {
   line.recipients += 1
   line.backlog += message.segments.size
   _ = line.queue.put(message.ticket, id)
+  _ = @expiries.add((message.expires, id))
   @messages[id] = message
+}
+
+fn State.dequeue(edit self, id: Str) -> Message {
+  message = @messages.swap_remove(id) else fail Misfit {}
+  if message.is_in_call { fail Misfit {} }
+
+  edit line = @lines[message.from]
+  line.backlog -= message.segments_left()
+  _ = line.queue.remove(message.ticket)
+  _ = @expiries.remove((message.expires, id))
+  message
+}
+
+fn State.begin_call(edit self, sending: events.Sending) {
+  edit message = @messages.get(sending.id) else fail Misfit {}
+  is_next = sending.part == message.segments_sent + 1 and message.segments_left() > 0
+  if message.is_in_call or not is_next { fail Misfit {} }
+
+  message.is_in_call = true
+  _ = @expiries.remove((message.expires, sending.id))
+}
+
+fn State.end_call(edit self, answered: events.Answered, at: Moment) {
+  edit message = @messages.get(answered.id) else fail Misfit {}
+  if not message.is_in_call { fail Misfit {} }
+  message.is_in_call = false
+
+  // The carrier may have counted the call at any time up to its end, whatever it answered.
+  edit line = @lines[message.from]
+  line.window.count(at)
+  line.paused_until = at + Duration.from_ms(answered.pause_ms)
+
+  message.failures = if answered.answer is :accepted { 0 } else { message.failures + 1 }
+  match answered.answer {
+    :accepted => {
+      message.segments_sent += 1
+      message.is_in_doubt = false
+      line.backlog -= 1
+    }
+    :rejected => message.is_rejected = true
+    :lost => message.is_in_doubt = true
+    :deferred => {}
+  }
+
+  if message.segments_sent == 0 { _ = @expiries.add((message.expires, answered.id)) }
 }
