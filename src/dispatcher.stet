@@ -2,6 +2,7 @@
 import ./alphabet { Alphabet }
 import ./events { Event, Refusal, Refused }
 import ./inputs { Input, Submission }
+import ./replies
 import ./rules { Call, Now }
 import ./state { State }
 
@@ -23,13 +24,23 @@ pub fn Dispatcher.handle(edit self, input: Input, now: Now) {
   @expire(now)  // What has expired mustn't count in a prediction.
   match input {
     :message(submission) => @record(@admission(submission, now), now)
+    :reply(reply) => @hear(reply, now)
   }
+}
+
+fn Dispatcher.hear(edit self, heard: inputs.Reply, now: Now) {
+  reply = events.Reply { from: replies.respell(heard.from), text: heard.text }
+  if not replies.asks_to_stop(reply.text) { return @record(:replied(reply), now) }
+
+  @record(:opted_out(reply), now)
+  for id in @known.queued_for(reply.from) { @review(id, now) }
 }
 
 // Decides whether a message is queued, and where.
 fn Dispatcher.admission(self, submission: Submission, now: Now) -> Event {
   Submission { id, to, text, expires } = submission
   if @known.ids.has(id) { return :duplicate(events.Duplicate { id }) }
+  if @known.opted_out.has(to) { return :refused(Refused { id, reason: :opted_out }) }
 
   alphabet.Measured { encoding, segments, .. } = @letters.measure(text) catch e {
     return :refused(Refused { id, reason: refusal_for(e) })
@@ -58,7 +69,7 @@ fn Dispatcher.review(edit self, id: Str, now: Now) {
 
   if message.segments_left() == 0 {
     @record(:sent(events.Sent { id, segments: message.segments_sent }), now)
-  } else if rules.obstacle(message, now) is some(reason) {
+  } else if rules.obstacle(@known, message, now) is some(reason) {
     dropped = events.Dropped { id, reason, segments_sent: message.segments_sent }
     @record(if message.is_in_doubt { :unconfirmed(dropped) } else { :unsent(dropped) }, now)
   }

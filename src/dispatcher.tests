@@ -37,6 +37,8 @@ fn Bench.submit(edit self, id: Str, to: Str, text: Str = "x", lasts: Duration = 
   @handle(:message(Submission { id, to, text, expires: start + @elapsed + lasts }))
 }
 
+fn Bench.reply(edit self, from: Str, text: Str) { @handle(:reply(inputs.Reply { from, text })) }
+
 fn Bench.start_calls(edit self) -> List<Call> { @dispatcher.start_calls(@now()) }
 
 fn Bench.answer(edit self, id: Str, answer: events.Answer, retry_after: Duration = 0s) {
@@ -66,6 +68,8 @@ fn brief(event: Event) -> Text? {
     :duplicate(duplicate) => "{duplicate.id} duplicate"
     :sending(sending) => "{sending.id}/{sending.part} from {sending.from}"
     :answered(_) => none
+    :opted_out(reply) => "{reply.from} opted out"
+    :replied(reply) => "{reply.from} replied"
     :sent(sent) => "{sent.id} sent"
     :unsent(dropped) => "{dropped.id} unsent {dropped.reason.name}"
     :unconfirmed(dropped) => "{dropped.id} unconfirmed {dropped.reason.name}"
@@ -174,4 +178,39 @@ test "a pause that the carrier asks for is kept, and counts in predictions" {
 
   bench.elapsed = 59s
   expect bench.start_calls().is_empty()
+}
+
+// ## Replies
+
+test "an opt-out drops waiting messages and refuses new ones, but lets a started one finish" {
+  var bench = Bench([1])
+  bench.submit("a", ann, "xy")
+  bench.submit("b", ann)
+  bench.step()
+  _ = bench.news()
+
+  bench.reply("1 555 0001", "Stop")
+  bench.submit("c", ann)
+  bench.submit("d", bob)
+  expect bench.news() == "{ann} opted out; b unsent opted_out; c refused opted_out; d on 1 at 20"
+
+  bench.drain()
+  expect bench.news() == "a/2 from 1; a sent; d/1 from 1; d sent"
+}
+
+test "an opt-out during a first call keeps it from being tried again" {
+  var bench = Bench([9])
+  bench.submit("a", ann)
+  _ = bench.start_calls()
+  bench.reply(ann, "STOP")
+  _ = bench.news()
+  bench.answer("a", :lost)
+  expect bench.news() == "a unconfirmed opted_out"
+}
+
+test "any other reply is only logged" {
+  var bench = Bench([9])
+  bench.reply(ann, "Thanks")
+  bench.submit("a", ann)
+  expect bench.news() == "{ann} replied; a on 1 at 0"
 }

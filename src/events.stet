@@ -9,6 +9,8 @@ pub type Event =
   | sent(Sent)
   | unsent(Dropped)
   | unconfirmed(Dropped)
+  | opted_out(Reply)
+  | replied(Reply)
 
 pub data Queued {
   id: Text,
@@ -24,6 +26,7 @@ pub data Refused { id: Text, reason: Refusal, predicted_start: Moment? = none }
 
 pub type Refusal =
   | too_late
+  | opted_out
   | no_number_in_service
   | empty_text
   | unknown_character
@@ -48,4 +51,6 @@ pub data Sent { id: Text, segments: Int }
 // A message was given up. If it's unconfirmed, the carrier may have taken one segment more.
 pub data Dropped { id: Text, reason: Obstacle, segments_sent: Int }
 
-pub type Obstacle = expired | rejected | carrier_unavailable
+pub type Obstacle = expired | opted_out | rejected | carrier_unavailable
+
+pub data Reply { from: Text, text: Text }

@@ -1,8 +1,9 @@
 // The lines that the worker reads.
 import json { Json }
 import ./pool
+import ./replies
 
-pub type Input = message(Submission)
+pub type Input = message(Submission) | reply(Reply)
 pub Input is Json { tag = :member("type") }
 
 // A recipient has one spelling, or a second one could get around an opt-out.
@@ -16,6 +17,9 @@ fn is_phone(text: Str) -> Bool {
 pub type Id = Text where not it.is_empty(), "can't be empty"
 
 pub data Submission { id: Id, to: Phone, text: Text, expires: Moment }
+
+pub data Reply { from: Text, text: Text }
+  where is_phone(replies.respell(from)), "from must be a phone number"
 
 // A carrier may add fields of its own, so unknown ones are skipped.
 pub fn parse(line: [u8]) -> Input { json.decode_strict<Input>(line, ignores_unknown_names: true) }

@@ -53,11 +53,12 @@ pub fn least_burdened(lines: Map<Text, Line>, now: Now) -> Text? {
 }
 
 // Why the rest of a message can never be sent, if that's so.
-pub fn obstacle(message: Message, now: Now) -> Obstacle? {
+pub fn obstacle(known: State, message: Message, now: Now) -> Obstacle? {
   is_expired = now.wall >= message.expires
   if message.is_rejected { return :rejected }
   if message.segments_sent == 0 {
     // That includes one in doubt, since trying it again might be what starts it.
+    if known.opted_out.has(message.to) { return :opted_out }
     if is_expired { return :expired }
   }
 
@@ -86,7 +87,7 @@ pub fn next_call(known: State, number: Str, now: Now) -> Call? {
   // A message stays first until it ends, so a number has one call open at most.
   id = (try line.queue.first()).value
   message = known.messages[id]
-  if message.is_in_call or obstacle(message, now) is not none { return none }
+  if message.is_in_call or obstacle(known, message, now) is not none { return none }
 
   Message { to, encoding, expires, segments, segments_sent, .. } = message
   text = segments[segments_sent]

@@ -11,6 +11,9 @@ pub type State {
   pub readonly ids: Set<Text> = Set(),                // Every id that has been queued.
   // The expiry and id of each message that hasn't started, and isn't in a call.
   pub readonly expiries: SortedSet<(Moment, Text)> = SortedSet(),
+  // The ids that are queued for each recipient who has any, by ticket.
+  waiting: Map<Text, SortedMap<Int, Text>> = Map(),
+  pub readonly opted_out: Set<Text> = Set(),
   next_ticket: Int = 0,
 }
 
@@ -53,6 +56,10 @@ pub fn State.new(senders: Pool) -> State {
   }
 }
 
+pub fn State.queued_for(self, recipient: Str) -> List<Text> {
+  @waiting.get(recipient)?.values() else []
+}
+
 // `at` is a time on the clock that the rate limits follow.
 pub fn State.apply(edit self, event: Event, at: Moment) {
   match event {
@@ -61,7 +68,8 @@ pub fn State.apply(edit self, event: Event, at: Moment) {
     :answered(answered) => @end_call(answered, at)
     :sent(sent) => _ = @dequeue(sent.id)
     :unsent(dropped) | :unconfirmed(dropped) => _ = @dequeue(dropped.id)
-    :refused(_) | :duplicate(_) => {}
+    :opted_out(reply) => _ = @opted_out.add(reply.from)
+    :refused(_) | :replied(_) | :duplicate(_) => {}
   }
 }
 
@@ -84,6 +92,7 @@ fn State.enqueue(edit self, id: Str, take message: Message) {
   line.recipients += 1
   line.backlog += message.segments.size
   _ = line.queue.put(message.ticket, id)
+  _ = @waiting.get_or_insert(message.to, SortedMap()).put(message.ticket, id)
   _ = @expiries.add((message.expires, id))
   @messages[id] = message
 }
@@ -96,6 +105,8 @@ fn State.dequeue(edit self, id: Str) -> Message {
   line.backlog -= message.segments_left()
   _ = line.queue.remove(message.ticket)
   _ = @expiries.remove((message.expires, id))
+  _ = @waiting[message.to].remove(message.ticket)
+  if @waiting[message.to].is_empty() { _ = @waiting.swap_remove(message.to) }
   message
 }
 
