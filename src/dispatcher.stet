@@ -25,6 +25,7 @@ pub fn Dispatcher.handle(edit self, input: Input, now: Now) {
   match input {
     :message(submission) => @record(@admission(submission, now), now)
     :reply(reply) => @hear(reply, now)
+    :receipt(receipt) => @record(@meaning_of(receipt), now)
   }
 }
 
@@ -36,10 +37,24 @@ fn Dispatcher.hear(edit self, heard: inputs.Reply, now: Now) {
   for id in @known.queued_for(reply.from) { @review(id, now) }
 }
 
+// Receipts may come twice or out of order. The first for each segment stands.
+fn Dispatcher.meaning_of(self, heard: inputs.Receipt) -> Event {
+  receipt = events.Receipt { id: heard.id, part: heard.part }
+  delivery = @known.deliveries.get(heard.id) else return :receipt_ignored(receipt)
+  is_awaited = 1 <= heard.part <= delivery.parts_offered and not delivery.arrived.has(heard.part)
+  if delivery.is_settled or not is_awaited { return :receipt_ignored(receipt) }
+
+  match heard.status {
+    :undelivered => :undelivered(receipt)
+    :delivered if delivery.arrived.size + 1 == delivery.parts => :delivered(receipt)
+    :delivered => :part_delivered(receipt)
+  }
+}
+
 // Decides whether a message is queued, and where.
 fn Dispatcher.admission(self, submission: Submission, now: Now) -> Event {
   Submission { id, to, text, expires } = submission
-  if @known.ids.has(id) { return :duplicate(events.Duplicate { id }) }
+  if @known.deliveries.has(id) { return :duplicate(events.Duplicate { id }) }
   if @known.opted_out.has(to) { return :refused(Refused { id, reason: :opted_out }) }
 
   alphabet.Measured { encoding, segments, .. } = @letters.measure(text) catch e {

@@ -39,6 +39,10 @@ fn Bench.submit(edit self, id: Str, to: Str, text: Str = "x", lasts: Duration = 
 
 fn Bench.reply(edit self, from: Str, text: Str) { @handle(:reply(inputs.Reply { from, text })) }
 
+fn Bench.receipt(edit self, id: Str, part: Int, status: inputs.Status = :delivered) {
+  @handle(:receipt(inputs.Receipt { id, part, status }))
+}
+
 fn Bench.start_calls(edit self) -> List<Call> { @dispatcher.start_calls(@now()) }
 
 fn Bench.answer(edit self, id: Str, answer: events.Answer, retry_after: Duration = 0s) {
@@ -68,6 +72,10 @@ fn brief(event: Event) -> Text? {
     :duplicate(duplicate) => "{duplicate.id} duplicate"
     :sending(sending) => "{sending.id}/{sending.part} from {sending.from}"
     :answered(_) => none
+    :part_delivered(receipt) => "{receipt.id}/{receipt.part} arrived"
+    :delivered(receipt) => "{receipt.id} delivered"
+    :undelivered(receipt) => "{receipt.id} undelivered"
+    :receipt_ignored(receipt) => "{receipt.id}/{receipt.part} ignored"
     :opted_out(reply) => "{reply.from} opted out"
     :replied(reply) => "{reply.from} replied"
     :sent(sent) => "{sent.id} sent"
@@ -213,4 +221,37 @@ test "any other reply is only logged" {
   bench.reply(ann, "Thanks")
   bench.submit("a", ann)
   expect bench.news() == "{ann} replied; a on 1 at 0"
+}
+
+// ## Receipts
+
+test "a message is delivered once every segment is, in any order" {
+  var bench = Bench([9])
+  bench.submit("a", ann, "xy")
+  bench.drain()
+  _ = bench.news()
+  for part in [2, 2, 0, 3, 1, 1] { bench.receipt("a", part) }
+  expect bench.news()
+    == "a/2 arrived; a/2 ignored; a/0 ignored; a/3 ignored; a delivered; a/1 ignored"
+}
+
+test "one segment that's lost makes the message undelivered" {
+  var bench = Bench([9])
+  bench.submit("a", ann, "xy")
+  bench.drain()
+  _ = bench.news()
+  bench.receipt("a", 1, :undelivered)
+  bench.receipt("a", 2)
+  expect bench.news() == "a undelivered; a/2 ignored"
+}
+
+test "a receipt may overtake the carrier's answer, but not the call" {
+  var bench = Bench([9])
+  bench.receipt("a", 1)
+  bench.submit("a", ann)
+  bench.receipt("a", 1)
+  _ = bench.start_calls()
+  bench.receipt("a", 1)
+  bench.answer("a", :accepted)
+  expect bench.news() == "a/1 ignored; a on 1 at 0; a/1 ignored; a/1 from 1; a delivered; a sent"
 }

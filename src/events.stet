@@ -11,6 +11,10 @@ pub type Event =
   | unconfirmed(Dropped)
   | opted_out(Reply)
   | replied(Reply)
+  | part_delivered(Receipt)
+  | delivered(Receipt)
+  | undelivered(Receipt)
+  | receipt_ignored(Receipt)
 
 pub data Queued {
   id: Text,
@@ -54,3 +58,4 @@ pub data Dropped { id: Text, reason: Obstacle, segments_sent: Int }
 pub type Obstacle = expired | opted_out | rejected | carrier_unavailable
 
 pub data Reply { from: Text, text: Text }
+pub data Receipt { id: Text, part: Int }

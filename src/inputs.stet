@@ -3,7 +3,7 @@ import json { Json }
 import ./pool
 import ./replies
 
-pub type Input = message(Submission) | reply(Reply)
+pub type Input = message(Submission) | reply(Reply) | receipt(Receipt)
 pub Input is Json { tag = :member("type") }
 
 // A recipient has one spelling, or a second one could get around an opt-out.
@@ -20,6 +20,9 @@ pub data Submission { id: Id, to: Phone, text: Text, expires: Moment }
 
 pub data Reply { from: Text, text: Text }
   where is_phone(replies.respell(from)), "from must be a phone number"
+
+pub data Receipt { id: Id, part: Int, status: Status }
+pub type Status = delivered | undelivered
 
 // A carrier may add fields of its own, so unknown ones are skipped.
 pub fn parse(line: [u8]) -> Input { json.decode_strict<Input>(line, ignores_unknown_names: true) }

@@ -8,7 +8,8 @@ pub type State {
   pub readonly lines: Map<Text, Line>,                // By sending number, in the pool's order.
   pub readonly homes: Map<Text, Text> = Map(),        // The number that each recipient hears from.
   pub readonly messages: Map<Text, Message> = Map(),  // Those that are still queued, by id.
-  pub readonly ids: Set<Text> = Set(),                // Every id that has been queued.
+  // Every message that was ever queued, by id.
+  pub readonly deliveries: Map<Text, Delivery> = Map(),
   // The expiry and id of each message that hasn't started, and isn't in a call.
   pub readonly expiries: SortedSet<(Moment, Text)> = SortedSet(),
   // The ids that are queued for each recipient who has any, by ticket.
@@ -44,6 +45,14 @@ pub data Message {
 
 pub fn Message.segments_left(self) -> Int { @segments.size - @segments_sent }
 
+// What the receipts have said about a message.
+pub data Delivery {
+  parts: Size,
+  parts_offered: Int = 0,  // A receipt can overtake a call's answer, so an open call counts.
+  arrived: Set<Int> = Set(),
+  is_settled: Bool = false,
+}
+
 // The event can't follow the ones before it.
 pub data Misfit {}
 
@@ -69,14 +78,17 @@ pub fn State.apply(edit self, event: Event, at: Moment) {
     :sent(sent) => _ = @dequeue(sent.id)
     :unsent(dropped) | :unconfirmed(dropped) => _ = @dequeue(dropped.id)
     :opted_out(reply) => _ = @opted_out.add(reply.from)
-    :refused(_) | :replied(_) | :duplicate(_) => {}
+    :part_delivered(receipt) => @add_receipt(receipt, settles: false)
+    :delivered(receipt) | :undelivered(receipt) => @add_receipt(receipt, settles: true)
+    :refused(_) | :receipt_ignored(_) | :replied(_) | :duplicate(_) => {}
   }
 }
 
 fn State.add_message(edit self, queued: events.Queued) {
-  if not @ids.add(queued.id) { fail Misfit {} }
+  if @deliveries.has(queued.id) { fail Misfit {} }
 
   events.Queued { id, to, from, expires, encoding, segments, .. } = queued
+  @deliveries[id] = Delivery { parts: segments.size }
   @enqueue(id, Message { to, from, expires, encoding, segments })
 }
 
@@ -116,6 +128,7 @@ fn State.begin_call(edit self, sending: events.Sending) {
   if message.is_in_call or not is_next { fail Misfit {} }
 
   message.is_in_call = true
+  @deliveries[sending.id].parts_offered = sending.part
   _ = @expiries.remove((message.expires, sending.id))
 }
 
@@ -142,4 +155,14 @@ fn State.end_call(edit self, answered: events.Answered, at: Moment) {
   }
 
   if message.segments_sent == 0 { _ = @expiries.add((message.expires, answered.id)) }
+}
+
+fn State.add_receipt(edit self, receipt: events.Receipt, settles: Bool) {
+  edit delivery = @deliveries.get(receipt.id) else fail Misfit {}
+  if settles {
+    delivery.is_settled = true
+    delivery.arrived = Set()
+  } else {
+    _ = delivery.arrived.add(receipt.part)
+  }
 }
