@@ -20,13 +20,25 @@ fn Dispatcher.record(edit self, take event: Event, now: Now) {
   @unsaved.push(event)
 }
 
+pub data NotInPool {}
+
 pub fn Dispatcher.handle(edit self, input: Input, now: Now) {
   @expire(now)  // What has expired mustn't count in a prediction.
   match input {
     :message(submission) => @record(@admission(submission, now), now)
     :reply(reply) => @hear(reply, now)
     :receipt(receipt) => @record(@meaning_of(receipt), now)
+    :service(service) => @set_service(service, now)
   }
+}
+
+fn Dispatcher.set_service(edit self, service: inputs.Service, now: Now) {
+  inputs.Service { number, in_service } = service
+  if @known.lines.get(number)?.is_in_pool != true { fail NotInPool {} }
+  if rules.is_in_service(@known, number) == in_service { return }
+
+  @record(:service(events.Service { number, in_service }), now)
+  @review_all(now)
 }
 
 fn Dispatcher.hear(edit self, heard: inputs.Reply, now: Now) {
@@ -77,7 +89,8 @@ table refusal_for(problem: alphabet.Unsendable) -> Refusal {
   :character_too_large => :character_too_large
 }
 
-// Gives a message its outcome, if it has reached one. One that's in a call waits for the answer.
+// Gives a message its outcome if it has reached one, or moves it if it's stranded. One that's in a
+// call waits for the answer.
 fn Dispatcher.review(edit self, id: Str, now: Now) {
   message = @known.messages[id]
   if message.is_in_call { return }
@@ -87,7 +100,17 @@ fn Dispatcher.review(edit self, id: Str, now: Now) {
   } else if rules.obstacle(@known, message, now) is some(reason) {
     dropped = events.Dropped { id, reason, segments_sent: message.segments_sent }
     @record(if message.is_in_doubt { :unconfirmed(dropped) } else { :unsent(dropped) }, now)
+  } else if rules.is_stranded(@known, message) {
+    // While no number is in service, it waits where it is.
+    from = rules.number_for(@known, message.to, now) else return
+    predicted_start = now.wall + rules.wait_to_start(@known.lines[from], now)
+    @record(:moved(events.Moved { id, from, predicted_start }), now)
   }
+}
+
+fn Dispatcher.review_all(edit self, now: Now) {
+  queued = @known.messages.map((id, message) => (message.ticket, copy id)).sorted()
+  for (_, id) in queued { @review(id, now) }
 }
 
 fn Dispatcher.expire(edit self, now: Now) {
@@ -130,6 +153,7 @@ pub fn Dispatcher.idle_time(self, now: Now) -> Duration {
   }
 
   for _, line in @known.lines {
+    if not line.is_in_service { continue }
     if line.queue.first() is some(first) and not @known.messages[first.value].is_in_call {
       idle = min(idle, rules.wait_behind(line, 0, now))
     }

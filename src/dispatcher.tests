@@ -43,6 +43,10 @@ fn Bench.receipt(edit self, id: Str, part: Int, status: inputs.Status = :deliver
   @handle(:receipt(inputs.Receipt { id, part, status }))
 }
 
+fn Bench.service(edit self, number: Str, in_service: Bool) {
+  @handle(:service(inputs.Service { number, in_service }))
+}
+
 fn Bench.start_calls(edit self) -> List<Call> { @dispatcher.start_calls(@now()) }
 
 fn Bench.answer(edit self, id: Str, answer: events.Answer, retry_after: Duration = 0s) {
@@ -71,7 +75,8 @@ fn brief(event: Event) -> Text? {
     :refused(refused) => "{refused.id} refused {refused.reason.name}"
     :duplicate(duplicate) => "{duplicate.id} duplicate"
     :sending(sending) => "{sending.id}/{sending.part} from {sending.from}"
-    :answered(_) => none
+    :answered(_) | :service(_) => none
+    :moved(moved) => "{moved.id} moved to {moved.from}"
     :part_delivered(receipt) => "{receipt.id}/{receipt.part} arrived"
     :delivered(receipt) => "{receipt.id} delivered"
     :undelivered(receipt) => "{receipt.id} undelivered"
@@ -254,4 +259,58 @@ test "a receipt may overtake the carrier's answer, but not the call" {
   bench.receipt("a", 1)
   bench.answer("a", :accepted)
   expect bench.news() == "a/1 ignored; a on 1 at 0; a/1 ignored; a/1 from 1; a delivered; a sent"
+}
+
+// ## Numbers out of service
+
+test "a queue moves off a number that goes out of service, and doesn't move back" {
+  var bench = Bench([1, 1])
+  bench.submit("a", ann)
+  bench.submit("b", ann)
+  _ = bench.news()
+  bench.service("1", false)
+  bench.service("1", true)
+  bench.submit("c", ann)
+  expect bench.news() == "a moved to 2; b moved to 2; c on 2 at 20"
+}
+
+test "a recipient with nothing to hear during an outage keeps the number" {
+  var bench = Bench([1, 1])
+  bench.submit("a", ann)
+  bench.drain()
+  _ = bench.news()
+  bench.service("1", false)
+  bench.service("1", true)
+  bench.submit("b", ann)
+  expect bench.news() == "b on 1 at 10"
+}
+
+test "a message that may have started isn't moved" {
+  (answer, outcome) = each(
+    (events.Answer.accepted, "a unsent number_out_of_service"),
+    (events.Answer.lost, "a unconfirmed number_out_of_service"),
+    (events.Answer.deferred, "a moved to 2"),
+  )
+  var bench = Bench([9, 9])
+  bench.submit("a", ann, "xy")
+  bench.submit("b", ann)
+  _ = bench.start_calls()
+  bench.service("1", false)
+  bench.service("1", each(true, false))
+  _ = bench.news()
+  bench.answer("a", answer)
+  expect bench.news() == outcome
+}
+
+test "with no number in service, queued messages wait and new ones are refused" {
+  var bench = Bench([1])
+  bench.submit("a", ann)
+  bench.service("1", false)
+  bench.submit("b", bob)
+  expect bench.start_calls().is_empty() and bench.dispatcher.idle_time(bench.now()) == 1h
+
+  bench.service("1", true)
+  bench.drain()
+  expect bench.news() == "a on 1 at 0; b refused no_number_in_service; a/1 from 1; a sent"
+  expect bench.service("7", true) fails NotInPool {}
 }

@@ -15,6 +15,8 @@ pub type Event =
   | delivered(Receipt)
   | undelivered(Receipt)
   | receipt_ignored(Receipt)
+  | service(Service)
+  | moved(Moved)
 
 pub data Queued {
   id: Text,
@@ -55,7 +57,9 @@ pub data Sent { id: Text, segments: Int }
 // A message was given up. If it's unconfirmed, the carrier may have taken one segment more.
 pub data Dropped { id: Text, reason: Obstacle, segments_sent: Int }
 
-pub type Obstacle = expired | opted_out | rejected | carrier_unavailable
+pub type Obstacle = expired | opted_out | rejected | carrier_unavailable | number_out_of_service
 
 pub data Reply { from: Text, text: Text }
 pub data Receipt { id: Text, part: Int }
+pub data Service { number: Text, in_service: Bool }
+pub data Moved { id: Text, from: Text, predicted_start: Moment }

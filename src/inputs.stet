@@ -3,7 +3,7 @@ import json { Json }
 import ./pool
 import ./replies
 
-pub type Input = message(Submission) | reply(Reply) | receipt(Receipt)
+pub type Input = message(Submission) | reply(Reply) | receipt(Receipt) | service(Service)
 pub Input is Json { tag = :member("type") }
 
 // A recipient has one spelling, or a second one could get around an opt-out.
@@ -23,6 +23,8 @@ pub data Reply { from: Text, text: Text }
 
 pub data Receipt { id: Id, part: Int, status: Status }
 pub type Status = delivered | undelivered
+
+pub data Service { number: Text, in_service: Bool }
 
 // A carrier may add fields of its own, so unknown ones are skipped.
 pub fn parse(line: [u8]) -> Input { json.decode_strict<Input>(line, ignores_unknown_names: true) }

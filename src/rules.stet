@@ -52,6 +52,12 @@ pub fn least_burdened(lines: Map<Text, Line>, now: Now) -> Text? {
   best
 }
 
+// Whether the message is on a number that its recipient is no longer to hear from. That number may
+// be back in service, if it came back during a call.
+pub fn is_stranded(known: State, message: Message) -> Bool {
+  not is_in_service(known, message.from) or known.homes.get(message.to) != message.from
+}
+
 // Why the rest of a message can never be sent, if that's so.
 pub fn obstacle(known: State, message: Message, now: Now) -> Obstacle? {
   is_expired = now.wall >= message.expires
@@ -62,6 +68,9 @@ pub fn obstacle(known: State, message: Message, now: Now) -> Obstacle? {
     if is_expired { return :expired }
   }
 
+  // A phone can't join segments from two numbers, and one in doubt might arrive from both.
+  can_move = message.segments_sent == 0 and not message.is_in_doubt
+  if is_stranded(known, message) and not can_move { return :number_out_of_service }
   if is_expired and message.failures >= max_failures { return :carrier_unavailable }
   none
 }
@@ -87,7 +96,9 @@ pub fn next_call(known: State, number: Str, now: Now) -> Call? {
   // A message stays first until it ends, so a number has one call open at most.
   id = (try line.queue.first()).value
   message = known.messages[id]
-  if message.is_in_call or obstacle(known, message, now) is not none { return none }
+  if message.from != number { panic("a line queues only its own messages") }
+  if message.is_in_call or is_stranded(known, message) { return none }
+  if obstacle(known, message, now) is not none { return none }
 
   Message { to, encoding, expires, segments, segments_sent, .. } = message
   text = segments[segments_sent]

@@ -21,11 +21,21 @@ pub type State {
 // A sending number, and its queue.
 pub data Line {
   window: Window,
+  is_in_pool: Bool = true,  // The log may name a number that the pool file no longer has.
   is_in_service: Bool = true,
   queue: SortedMap<Int, Text> = SortedMap(),  // Message ids, by ticket.
   backlog: Size = 0,                          // The segments that the queue has yet to send.
   recipients: Size = 0,
   paused_until: Moment? = none,
+}
+
+// Such a line never sends, so its rate isn't used.
+fn Line.retired() -> Line {
+  Line {
+    window: Window(pace.Rate { segments: 1, period: 1s }),
+    is_in_pool: false,
+    is_in_service: false,
+  }
 }
 
 pub data Message {
@@ -80,6 +90,10 @@ pub fn State.apply(edit self, event: Event, at: Moment) {
     :opted_out(reply) => _ = @opted_out.add(reply.from)
     :part_delivered(receipt) => @add_receipt(receipt, settles: false)
     :delivered(receipt) | :undelivered(receipt) => @add_receipt(receipt, settles: true)
+    :service(service) => if edit @lines.get(service.number) is some(line) {
+      line.is_in_service = service.in_service and line.is_in_pool
+    }
+    :moved(moved) => @move_message(moved)
     :refused(_) | :receipt_ignored(_) | :replied(_) | :duplicate(_) => {}
   }
 }
@@ -92,6 +106,12 @@ fn State.add_message(edit self, queued: events.Queued) {
   @enqueue(id, Message { to, from, expires, encoding, segments })
 }
 
+fn State.move_message(edit self, moved: events.Moved) {
+  message = @dequeue(moved.id)
+  if message.segments_sent > 0 { fail Misfit {} }
+  @enqueue(moved.id, Message { ..message, from: moved.from, failures: 0 })
+}
+
 // Puts the message at the back of its line, which becomes its recipient's home.
 fn State.enqueue(edit self, id: Str, take message: Message) {
   message.ticket = @next_ticket
@@ -100,7 +120,7 @@ fn State.enqueue(edit self, id: Str, take message: Message) {
   if @homes.get(message.to) is some(home) { @lines[home].recipients -= 1 }
   @homes[message.to] = message.from
 
-  edit line = @lines[message.from]
+  edit line = @lines.get_or_insert_by(message.from, () => Line.retired())
   line.recipients += 1
   line.backlog += message.segments.size
   _ = line.queue.put(message.ticket, id)
