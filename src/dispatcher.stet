@@ -144,6 +144,16 @@ pub fn Dispatcher.finish(edit self, report: Report, now: Now) {
   @review(id, now)
 }
 
+// Picks up from an earlier run, which may have ended in mid-call or had another pool.
+pub fn Dispatcher.resume(edit self, now: Now) {
+  open = @known.messages.filter((_, message) => message.is_in_call).keys()
+  for id in open {
+    @finish(Report { id, answer: :lost, detail: "the worker was stopped" }, now)
+  }
+
+  @review_all(now)
+}
+
 // How long it is until `start_calls` has something to do, if nothing else happens.
 pub fn Dispatcher.idle_time(self, now: Now) -> Duration {
   var idle = if @known.expiries.first() is some((expires, _)) {

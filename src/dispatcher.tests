@@ -314,3 +314,30 @@ test "with no number in service, queued messages wait and new ones are refused" 
   expect bench.news() == "a on 1 at 0; b refused no_number_in_service; a/1 from 1; a sent"
   expect bench.service("7", true) fails NotInPool {}
 }
+
+// ## Restarts
+
+fn Bench.restart(edit self, limits: [Int]) {
+  var known = State(pool_of(limits))
+  for event in @dispatcher.take_events() { known.apply(event, @now().steady) }
+  @dispatcher = Dispatcher(one_letter_each(), known)
+  @dispatcher.resume(@now())
+}
+
+test "a call that was open at a crash counts against the limit, and is made again" {
+  var bench = Bench([1])
+  bench.submit("a", ann)
+  _ = bench.start_calls()
+  bench.restart([1])
+  bench.drain()
+  expect bench.news() == "a/1 from 1; a sent" and bench.elapsed == 10s
+}
+
+test "a number that has left the pool file is out of service" {
+  var bench = Bench([1, 1])
+  bench.submit("a", ann)
+  bench.submit("b", bob)
+  bench.restart([1])
+  expect bench.news() == "b moved to 1"
+  expect bench.service("2", true) fails NotInPool {}
+}

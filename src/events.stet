@@ -1,4 +1,5 @@
 // What the outcome log records. The worker's state is worked out from these events alone.
+import json { Json }
 
 pub type Event =
   | queued(Queued)
@@ -17,6 +18,8 @@ pub type Event =
   | receipt_ignored(Receipt)
   | service(Service)
   | moved(Moved)
+
+pub Event is Json { tag = :member("event") }
 
 pub data Queued {
   id: Text,

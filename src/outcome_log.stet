@@ -1,0 +1,87 @@
+// The outcome log: a line of JSON for each event. It's also all that one run leaves for the next.
+import format { Flat }
+import io
+import json { Json }
+import streams
+import system
+import ./events { Event }
+import ./state { State }
+
+// Lines are written and synced in batches, and `batch` is the offset at which this line's began.
+pub data Entry { at: Moment, batch: Size, event: Flat<Event> }
+pub Entry is Json { is_saved = true }
+
+// It holds the file's lock, since two workers would each use a number's whole limit.
+pub type OutcomeLog { file: io.Appender }
+
+pub data Damaged { line: Int }
+
+// Opens or creates the log, and applies its events to `known`.
+pub fn open(path: Path, edit known: State, now: Moment) -> OutcomeLog {
+  // This creates a missing file for its owner alone, as the texts may hold codes.
+  _ = io.lock(path, 0s)
+  var file = io.open_appender(path, wait: 0s)
+
+  intact = replay(file.file, edit known, now)
+  if intact < file.size {
+    Log.line(
+      "textpace: dropping {file.size - intact} bytes that a crash left at the end of the log"
+    )
+    file.cut_to(intact)
+  }
+
+  file.sync()
+  OutcomeLog { file }
+}
+
+// Returns the size of the part that's intact. A crash can only spoil the last batch, which nobody
+// has acted on. Damage anywhere else could hide an opt-out, so it's a failure.
+fn replay(file: io.File, edit known: State, now: Moment) -> Size {
+  var lines = streams.LineReader.new(system.no_limit), intact: Size = 0, spoiled: Damaged? = none
+  while file.next_line(edit lines) {
+    line = lines.line_with_ending()
+    damaged = spoiled else Damaged { line: lines.number }
+    entry = read_whole<Entry>(line) else {
+      if spoiled is none and not may_be_torn(line, lines.number) { fail damaged }
+      spoiled = damaged
+      continue
+    }
+
+    if spoiled is none {
+      // An entry seems to be from the future if the clock has been set back since.
+      known.apply(entry.event.value, min(entry.at, now)) catch _ { fail damaged }
+      intact = lines.at
+    } else if entry.batch > intact {
+      fail damaged
+    }
+  }
+
+  intact
+}
+
+fn read_whole<T: Json + Owned>(line: [u8]) -> T? {
+  json.try_decode<T>(try (try line.strip_suffix("\n")).utf8())
+}
+
+// Whether a crash could have left this line. If not, the file may be something else altogether.
+fn may_be_torn(line: [u8], number: Int) -> Bool {
+  opening = `{"event":"`
+  if read_whole<json.Tree>(line) is not none { return false }
+  number > 1 or line.starts_with(opening) or opening.bytes.starts_with(line.cut(0).0)
+}
+
+// The events are on the disk when this returns.
+pub fn OutcomeLog.save(edit self, batch: [Event], at: Moment) {
+  claim if succeeds and batch.size > 0 { io.Appender.sync returned _ }
+
+  if batch.is_empty() { return }
+
+  var lines = ""
+  for event in batch {
+    lines.add(json.encode(Entry { at, event: Flat(event), batch: @file.size }))
+    lines.push('\n')
+  }
+
+  @file.add(lines)
+  @file.sync()
+}
