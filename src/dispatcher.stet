@@ -1,4 +1,5 @@
 // Turns what happens into events, by the rules. It uses no ports: the worker tells it the time.
+import json
 import ./alphabet { Alphabet }
 import ./events { Event, Refusal, Refused }
 import ./inputs { Input, Submission }
@@ -20,9 +21,26 @@ fn Dispatcher.record(edit self, take event: Event, now: Now) {
   @unsaved.push(event)
 }
 
-pub data NotInPool {}
+// A bad line is recorded and skipped. Returns what was wrong with it.
+pub fn Dispatcher.handle_line(edit self, line: [u8], number: Int, now: Now) -> Text? {
+  if line.trim().is_empty() { return none }
 
-pub fn Dispatcher.handle(edit self, input: Input, now: Now) {
+  @handle(inputs.parse(line), now) catch e {
+    problem: Text = match e {
+      json.Error(reason) => "{reason}"
+      NotInPool(_) => "that number isn't in the pool"
+    }
+
+    @record(:bad_input(events.BadInput { line: number, problem }), now)
+    return problem
+  }
+
+  none
+}
+
+data NotInPool {}
+
+fn Dispatcher.handle(edit self, input: Input, now: Now) {
   @expire(now)  // What has expired mustn't count in a prediction.
   match input {
     :message(submission) => @record(@admission(submission, now), now)
@@ -172,7 +190,10 @@ pub fn Dispatcher.idle_time(self, now: Now) -> Duration {
   idle
 }
 
-// Whether any number has something to send.
+// Whether any number has something to send, or a call open.
 pub fn Dispatcher.has_work(self) -> Bool {
-  @known.lines.any((_, line) => line.is_in_service and not line.queue.is_empty())
+  @known.lines.any((_, line) => {
+    line.queue.first() is some(first)
+      and (line.is_in_service or @known.messages[first.value].is_in_call)
+  })
 }

@@ -75,7 +75,7 @@ fn brief(event: Event) -> Text? {
     :refused(refused) => "{refused.id} refused {refused.reason.name}"
     :duplicate(duplicate) => "{duplicate.id} duplicate"
     :sending(sending) => "{sending.id}/{sending.part} from {sending.from}"
-    :answered(_) | :service(_) => none
+    :answered(_) | :service(_) | :bad_input(_) => none
     :moved(moved) => "{moved.id} moved to {moved.from}"
     :part_delivered(receipt) => "{receipt.id}/{receipt.part} arrived"
     :delivered(receipt) => "{receipt.id} delivered"

@@ -18,6 +18,7 @@ pub type Event =
   | receipt_ignored(Receipt)
   | service(Service)
   | moved(Moved)
+  | bad_input(BadInput)
 
 pub Event is Json { tag = :member("event") }
 
@@ -66,3 +67,4 @@ pub data Reply { from: Text, text: Text }
 pub data Receipt { id: Text, part: Int }
 pub data Service { number: Text, in_service: Bool }
 pub data Moved { id: Text, from: Text, predicted_start: Moment }
+pub data BadInput { line: Int, problem: Text }

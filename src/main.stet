@@ -5,20 +5,53 @@ import json
 import settings
 import system
 import ./alphabet { Alphabet }
+import ./carrier
+import ./outcome_log
+import ./pool { Pool }
+import ./worker
 
 // Splits texts into segments, and paces them through a pool of sending numbers.
 type Command =
+  | run(Run)                      // send the messages on standard input, through CARRIER_URL
   | measure(text: Text, Measure)  // show how a text would be split
+
+data Run {
+  alphabet: cli.File,  // the alphabet table
+  pool: cli.File,      // the sending numbers and their limits
+  log: cli.File,       // the outcome log, to create or carry on
+}
 
 data Measure {
   alphabet: cli.File,  // the alphabet table
 }
 
 Command is cli.Cli
+Run is cli.Cli
 Measure is cli.Cli
 
 fn read_alphabet(file: cli.File) -> Alphabet {
   Alphabet(settings.json_file<alphabet.Table>(file.path()))
+}
+
+fn run(options: Run) -> u8 {
+  letters = read_alphabet(options.alphabet) catch e { return io.report(2, "textpace: {e}") }
+  senders = settings.json_file<Pool>(options.pool.path()) catch e {
+    return io.report(2, "textpace: {e}")
+  }
+
+  api = carrier.from_settings() catch e { return io.report(2, "textpace: {e}") }
+
+  is_input_sound = worker.run(letters, senders, api, options.log.path()) catch e {
+    return match e {
+      io.Error(problem) if problem.reason is :busy =>
+        io.report(3, "textpace: another worker is using the log")
+      io.Error(problem) => io.report(3, "textpace: {problem}")
+      outcome_log.Damaged(damage) =>
+        io.report(3, "textpace: the log is damaged at line {damage.line}")
+    }
+  }
+
+  if is_input_sound { 0 } else { 1 }
 }
 
 fn measure(text: Str, options: Measure) -> u8 {
@@ -34,6 +67,7 @@ fn measure(text: Str, options: Measure) -> u8 {
 fn main() -> u8 {
   command = cli.read<Command>("textpace") catch e { return cli.report(e) }
   match command {
+    :run(options) => run(options)
     :measure(text, options) => measure(text, options)
   }
 }

@@ -19,7 +19,8 @@ pub data Damaged { line: Int }
 // Opens or creates the log, and applies its events to `known`.
 pub fn open(path: Path, edit known: State, now: Moment) -> OutcomeLog {
   // This creates a missing file for its owner alone, as the texts may hold codes.
-  _ = io.lock(path, 0s)
+  lock = io.lock(path, 0s)
+  _ = take lock
   var file = io.open_appender(path, wait: 0s)
 
   intact = replay(file.file, edit known, now)

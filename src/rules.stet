@@ -1,4 +1,5 @@
 // The worker's decisions. Each one only reads the state.
+import json { Json }
 import ./events { Obstacle }
 import ./state { Line, Message, State }
 
@@ -86,6 +87,8 @@ pub data Call {
   text: Text,
   expires: Moment,
 }
+
+pub Call is Json
 
 // The segment that a number may send now, if any. Every call to the carrier comes from here.
 pub fn next_call(known: State, number: Str, now: Now) -> Call? {

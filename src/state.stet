@@ -94,7 +94,7 @@ pub fn State.apply(edit self, event: Event, at: Moment) {
       line.is_in_service = service.in_service and line.is_in_pool
     }
     :moved(moved) => @move_message(moved)
-    :refused(_) | :receipt_ignored(_) | :replied(_) | :duplicate(_) => {}
+    :refused(_) | :bad_input(_) | :receipt_ignored(_) | :replied(_) | :duplicate(_) => {}
   }
 }
 

@@ -1,0 +1,140 @@
+// These tests run the real main against a fake carrier, on a simulated disk, network and clock.
+import json
+import server/scenarios {
+  Behavior, CommandResult, FakeResponse, PeerRequest, Peers, checkpoint, move_clock, peer_address,
+  read_file, run_command, set_disk_fault, set_peer, set_peer_behavior, start_command, wait,
+  write_file,
+}
+import ./inputs
+import ./main
+
+with scenarios
+
+const demo_table: Str = embed "../demo/alphabet.json"
+const command = "run --alphabet alphabet.json --pool pool.json --log log"
+const ann = "+15550001"
+const bob = "+15550002"
+
+// Like a real carrier, it takes a segment once for each key.
+shared type FakeCarrier {
+  taken: Map<Text, Call> = Map(),
+  last_call: Map<Text, MonotonicTime> = Map(),
+}
+
+FakeCarrier is Peers {
+  fn respond(edit self, request: PeerRequest) -> FakeResponse {
+    expect request.header("authorization") == "Bearer placeholder"
+    call = json.try_decode<Call>(request.body) else panic("the body is a segment")
+
+    // Each number may send one segment in ten seconds.
+    now = Clock.monotonic()
+    if @last_call.put(call.from, now) is some(before) { expect now - before >= 10s }
+
+    @taken[request.header("idempotency-key") else panic("a call has a key")] = call
+    FakeResponse { status: 202 }
+  }
+}
+
+with Peers = FakeCarrier {}
+
+fn with_carrier(scene: fn()) {
+  numbers = ["1", "2"].map(number => pool.Sender { number, segments: 1, per_seconds: 10 })
+  pool_file = json.encode(Pool { numbers })
+  variables: [Str] = ["CARRIER_URL={peer_address("carrier")}", "CARRIER_TOKEN=placeholder"]
+  files: [(Str, [u8])] = [("alphabet.json", demo_table), ("pool.json", pool_file)]
+  scenarios.run(main.main, autostart: false, settings: variables, files: files, scene)
+}
+
+fn line(input: inputs.Input) -> Text { json.encode(input) + "\n" }
+
+fn message(id: Str, to: Str, text: Str = "hi", lasts: Duration = 1h) -> Text {
+  expires = Moment.from_ms(checkpoint().at) + lasts
+  line(:message(inputs.Submission { id, to, text, expires }))
+}
+
+fn stop(from: Str) -> Text { line(:reply(inputs.Reply { from, text: "STOP" })) }
+
+// What the carrier has, in brief.
+fn taken() -> Text {
+  Peers.taken.map((_, call) => "{call.id}/{call.part} from {call.from}").sorted().join("; ")
+}
+
+// The log's events about a message, in brief.
+fn story(id: Str) -> Text {
+  var words = List<Text>()
+  for entry in (read_file("log") else panic("there's a log")).lines() {
+    fields = json.parse(entry)
+    if fields.at("id").as_text() != id { continue }
+    words.push(fields.at("answer").as_text() else fields.at("event").text())
+    if fields.at("reason").as_text() is some(reason) { words.push("({reason})") }
+  }
+
+  words.join(" ")
+}
+
+test "it sends its input at the pool's pace, and then ends" {
+  with_carrier(() => {
+    input = message("a", ann, "€".repeat(81)) + message("b ø", bob) + message("c", ann, lasts: 15s)
+    expect run_command(command, input: input.trim()) == CommandResult {}
+    expect taken() == "a/1 from 1; a/2 from 1; b ø/1 from 2"
+    expect Peers.taken["a/2"].text == "€".repeat(5) and Peers.taken["a/2"].to == ann
+    expect story("a") == "queued sending accepted sending accepted sent"
+    expect story("c") == "refused (too_late)"
+  })
+}
+
+test "numbers call at the same time, and replies and receipts are heard meanwhile" {
+  with_carrier(() => {
+    set_peer("carrier", :slow(5s))
+    process = start_command(command)
+    process.type_text(message("a", ann) + message("b", bob) + message("c", ann))
+    wait(1s)
+    process.type_text(
+      stop(ann) + `{"type":"receipt","id":"b","part":1,"status":"delivered"}` + "\n"
+    )
+    wait(1s)
+    expect story("a") == "queued sending" and story("b") == "queued sending delivered"
+    expect story("c") == "queued unsent (opted_out)"
+
+    process.close_input()
+    expect process.wait_for_exit(4s) == 0 and taken() == "a/1 from 1; b/1 from 2"
+  })
+}
+
+test "each of the carrier's failures is told apart" {
+  failures: List<(scenarios.PeerResponse, Text)> = [
+    (:status(422), "rejected unsent (rejected)"),
+    (:status(401), "deferred unsent (expired)"),
+    (:status(429), "deferred unsent (expired)"),
+    (:down, "deferred unsent (expired)"),
+    (:status(500), "lost unconfirmed (expired)"),
+    (:stall, "lost unconfirmed (expired)"),
+  ]
+  (failure, ending) = failures[each(0..6)]
+  with_carrier(() => {
+    set_peer("carrier", failure)
+    expect run_command(command, input: message("a", ann, lasts: 5s)).exit_code == 0
+    expect story("a") == "queued sending {ending}"
+  })
+}
+
+test "a bad line is reported, and the rest are handled" {
+  with_carrier(() => {
+    input =
+      "\n" + `{"type":"service","number":"9","in_service":true}` + "\nwhat\n" + message("a", ann)
+    result = run_command(command, input: input)
+    expect result.exit_code == 1 and taken() == "a/1 from 1"
+    expect result.stderr.starts_with(
+      "textpace: line 2: that number isn't in the pool\ntextpace: line 3: "
+    )
+  })
+}
+
+test "a pool with a number twice, or with no room, is refused" {
+  with_carrier(() => {
+    one = `{"number":"1","segments":1,"per_seconds":1}`
+    numbers = each("", "{one},{one}", one.replace(`"segments":1`, `"segments":0`))
+    write_file("pool.json", "\{\"numbers\":[{numbers}]\}")
+    expect run_command(command).exit_code == 2
+  })
+}
