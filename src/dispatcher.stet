@@ -181,8 +181,7 @@ pub fn Dispatcher.idle_time(self, now: Now) -> Duration {
   }
 
   for _, line in @known.lines {
-    if not line.is_in_service { continue }
-    if line.queue.first() is some(first) and not @known.messages[first.value].is_in_call {
+    if line.is_in_service and not line.queue.is_empty() and not @is_calling(line) {
       idle = min(idle, rules.wait_behind(line, 0, now))
     }
   }
@@ -190,10 +189,13 @@ pub fn Dispatcher.idle_time(self, now: Now) -> Duration {
   idle
 }
 
-// Whether any number has something to send, or a call open.
+// Whether any number has something to send.
 pub fn Dispatcher.has_work(self) -> Bool {
-  @known.lines.any((_, line) => {
-    line.queue.first() is some(first)
-      and (line.is_in_service or @known.messages[first.value].is_in_call)
-  })
+  @known.lines.any((_, line) => line.is_in_service and not line.queue.is_empty())
+}
+
+pub fn Dispatcher.has_open_call(self) -> Bool { @known.lines.any((_, line) => @is_calling(line)) }
+
+fn Dispatcher.is_calling(self, line: state.Line) -> Bool {
+  line.queue.first() is some(first) and @known.messages[first.value].is_in_call
 }

@@ -1,6 +1,7 @@
 // The tasks. One reads the input, one for each number calls the carrier, and they all report to one
 // that owns the dispatcher and the log.
 import queue
+import sockets
 import streams
 import system
 import tasks
@@ -14,7 +15,11 @@ import ./state { State }
 
 const chunk_bytes = 16_384
 
-type News = input(List<u8>) | input_ended | input_failed(Text) | answer(Report)
+// Input that's already waiting may hold an opt-out. So at startup, and after a read that filled its
+// chunk, calls are held back until the next read, or for this long if there is none.
+const catch_up_time = 50ms
+
+type News = input(List<u8>) | input_ended | input_failed(Text) | answer(Report) | stop
 
 shared port Inbox = queue.Queue<News> { handle }
 fn inbox(take request: queue.Request<News>) -> queue.Response<News> { Inbox.handle(request) }
@@ -28,12 +33,14 @@ type Worker {
   began: Moment,
   began_monotonic: MonotonicTime,
   lines: streams.LineReader,
+  held_until: MonotonicTime,
+  is_stopping: Bool = false,
   is_input_open: Bool = true,
   is_input_sound: Bool = true,
 }
 
-// Works until the input has ended and nothing more can be sent. Returns whether all of the input
-// could be read and understood.
+// Works until the input has ended and nothing more can be sent, or until a signal. Returns whether
+// all of the input could be read and understood.
 pub fn run(take letters: Alphabet, senders: Pool, api: Carrier, log_file: Path) -> Bool {
   (began, began_monotonic) = (Clock.now(), Clock.monotonic())
   var known = State(senders)
@@ -44,19 +51,41 @@ pub fn run(take letters: Alphabet, senders: Pool, api: Carrier, log_file: Path) 
     began,
     began_monotonic,
     lines: streams.LineReader.new(system.no_limit),
+    held_until: Clock.monotonic() + catch_up_time,
   }
 
   callers = senders.numbers.size
   with Inbox = queue.Queue<News>.new(callers + 16), Outbox = queue.Queue<Call>.new(callers) {
-    tasks.cancel_when(
-      () => worker.work(),
-      () => {
-        _ = tasks.all(() => read_input(), () => tasks.each_index(callers, _ => make_calls(api)))
-      },
+    sockets.receive_signals(
+      [:int, :term],
+      signals => tasks.cancel_when(
+        () => worker.work() catch e {
+          queue.close(inbox)  // The reader may be waiting for room.
+          fail e
+        },
+        () => {
+          _ = tasks.all(
+            () => read_until_signal(signals),
+            () => tasks.each_index(callers, _ => make_calls(api)),
+          )
+        },
+      ),
     )
   }
 
   worker.is_input_sound
+}
+
+fn read_until_signal(signals: sockets.SignalQueue) {
+  signal = tasks.cancel_when(
+    () => signals.next(),
+    () => {
+      read_input()
+      _ = tasks.sleep(forever)
+    },
+  )
+
+  if signal is not none { _ = queue.put(inbox, :stop) }
 }
 
 fn read_input() {
@@ -69,8 +98,9 @@ fn read_input() {
       :timed_out | :canceled => return
     }
 
+    // What has been read is handed over even after a signal, since it can't be read again.
     is_last = news is not :input(_)
-    if not queue.put(inbox, news) or is_last { return }
+    if not tasks.uncanceled(forever, () => queue.put(inbox, news)) or is_last { return }
   }
 }
 
@@ -87,18 +117,25 @@ fn Worker.now(self) -> Now {
 fn Worker.work(edit self) {
   @dispatcher.resume(@now())
   loop {
-    @save_and_send()
-    if not @is_input_open and not @dispatcher.has_work() { return }
+    hold = if @is_stopping { forever } else { @held_until - Clock.monotonic() }
+    @save_and_send(may_call: hold <= 0s)
+    if @is_done() { return }
 
-    _ = tasks.limit_waits(@dispatcher.idle_time(@now()), () => queue.wait_for_item(inbox))
+    idle = if hold > 0s { hold } else { @dispatcher.idle_time(@now()) }
+    _ = tasks.limit_waits(idle, () => queue.wait_for_item(inbox))
     for news in take queue.drain(inbox) { @hear(news) }
   }
 }
 
+fn Worker.is_done(self) -> Bool {
+  has_more = not @is_stopping and (@is_input_open or @dispatcher.has_work())
+  not has_more and not @dispatcher.has_open_call()
+}
+
 // A call is in the log before it's made, so that a crash can't hide it from the next run.
-fn Worker.save_and_send(edit self) {
+fn Worker.save_and_send(edit self, may_call: Bool) {
   now = @now()
-  calls = @dispatcher.start_calls(now)
+  calls: List<Call> = if may_call { @dispatcher.start_calls(now) } else { [] }
   @log.save(@dispatcher.take_events(), now.wall)
   for call in take calls {
     if not queue.try_put(outbox, call) { panic("a number has one call open at most") }
@@ -107,7 +144,11 @@ fn Worker.save_and_send(edit self) {
 
 fn Worker.hear(edit self, take news: News) {
   match take news {
-    :input(chunk) => @read_lines(chunk)
+    :input(chunk) => {
+      is_more_waiting = chunk.size == chunk_bytes
+      @read_lines(chunk)
+      @held_until = Clock.monotonic() + if is_more_waiting { catch_up_time } else { 0s }
+    }
     :input_ended => {
       @is_input_open = false
       @read_lines([])
@@ -117,6 +158,7 @@ fn Worker.hear(edit self, take news: News) {
       (@is_input_open, @is_input_sound) = (false, false)
     }
     :answer(report) => @dispatcher.finish(report, @now())
+    :stop => @is_stopping = true
   }
 }
 

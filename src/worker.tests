@@ -138,3 +138,46 @@ test "a pool with a number twice, or with no room, is refused" {
     expect run_command(command).exit_code == 2
   })
 }
+
+// ## Stopping and starting
+
+test "a signal waits for the open call, and the next run carries on at the same pace" {
+  with_carrier(() => {
+    set_peer("carrier", :slow(2s))
+    process = start_command(command)
+    process.type_text(message("a", ann) + message("b", ann))
+    if each(true, false) { process.close_input() }
+    wait(1s)
+    process.signal(each(:term, :int))
+    expect process.wait_for_exit(2s) == 0
+    expect story("a") == "queued sending accepted sent" and story("b") == "queued"
+
+    set_peer("carrier", :ok)
+    expect run_command(command) == CommandResult {} and taken() == "a/1 from 1; b/1 from 1"
+  })
+}
+
+test "an opt-out that's waiting behind other input is heard before anything is sent" {
+  with_carrier(() => {
+    process = start_command(command)
+    process.type_text(message("a", ann) + message("b", ann))
+    wait(1s)
+    process.signal(:kill)
+    wait(1m)
+
+    expect run_command(command, input: " ".repeat(each(0, 100_000)) + stop(ann)).exit_code == 0
+    expect run_command(command, input: message("c", ann)).exit_code == 0
+    expect story("b") == "queued unsent (opted_out)" and story("c") == "refused (opted_out)"
+  })
+}
+
+test "a second worker can't use the same log" {
+  with_carrier(() => {
+    first = start_command(command)
+    wait(1s)
+    expect run_command(command, input: message("a", ann))
+      == CommandResult { exit_code: 3, stderr: "textpace: another worker is using the log\n" }
+    first.close_input()
+    expect first.wait_for_exit(1s) == 0
+  })
+}
