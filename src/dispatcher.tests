@@ -330,7 +330,7 @@ test "a call that was open at a crash counts against the limit, and is made agai
   _ = bench.start_calls()
   bench.restart([1])
   bench.drain()
-  expect bench.news() == "a/1 from 1; a sent" and bench.elapsed == 10s
+  expect bench.news() == "a/1 from 1; a sent" and bench.elapsed == 20s
 }
 
 test "a number that has left the pool file is out of service" {

@@ -18,7 +18,7 @@ type Command =
 data Run {
   alphabet: cli.File,  // the alphabet table
   pool: cli.File,      // the sending numbers and their limits
-  log: cli.File,       // the outcome log, to create or carry on
+  log: cli.File,       // where to keep the outcome log
 }
 
 data Measure {
@@ -26,7 +26,7 @@ data Measure {
 }
 
 Command is cli.Cli
-Run is cli.Cli
+Run is cli.Cli { log as "--log FOLDER" }
 Measure is cli.Cli
 
 fn read_alphabet(file: cli.File) -> Alphabet {

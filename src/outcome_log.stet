@@ -11,28 +11,35 @@ import ./state { State }
 pub data Entry { at: Moment, batch: Size, event: Flat<Event> }
 pub Entry is Json { is_saved = true }
 
-// It holds the file's lock, since two workers would each use a number's whole limit.
-pub type OutcomeLog { file: io.Appender }
+// It holds its folder's lock, since two workers would each use a number's whole limit.
+pub type OutcomeLog { file: io.Appender, _lock: io.Lock }
 
 pub data Damaged { line: Int }
 
-// Opens or creates the log, and applies its events to `known`.
-pub fn open(path: Path, edit known: State, now: Moment) -> OutcomeLog {
-  // This creates a missing file for its owner alone, as the texts may hold codes.
-  lock = io.lock(path, 0s)
-  _ = take lock
-  var file = io.open_appender(path, wait: 0s)
-
-  intact = replay(file.file, edit known, now)
-  if intact < file.size {
-    Log.line(
-      "textpace: dropping {file.size - intact} bytes that a crash left at the end of the log"
-    )
-    file.cut_to(intact)
+// Opens or creates the log in this folder, and applies its events to `known`.
+pub fn open(folder: Path, edit known: State, now: Moment) -> OutcomeLog {
+  io.make_folders(folder)
+  lock = io.lock("{folder}/", 0s)
+  path: Path = "{folder}/outcomes.jsonl"
+  if io.exists(path) {
+    restore(path, edit known, now)
+  } else {
+    io.save_private(path, [])  // The texts may hold codes.
   }
 
-  file.sync()
-  OutcomeLog { file }
+  OutcomeLog { file: io.open_appender(path, wait: 0s), _lock: lock }
+}
+
+// The intact part is saved afresh even if that's all of it. If the last run ended at a failed sync,
+// its last lines may read back without being on the disk, and no later sync would save them.
+fn restore(path: Path, edit known: State, now: Moment) {
+  file = io.open(path)
+  intact = replay(file, edit known, now)
+  torn = file.size() - intact
+  io.save_with(path, add => file.read_with(max_bytes: intact, chunk => add(chunk)))
+  if torn > 0 {
+    Log.line("textpace: dropped {torn} damaged bytes from the end of the log")
+  }
 }
 
 // Returns the size of the part that's intact. A crash can only spoil the last batch, which nobody

@@ -3,6 +3,7 @@ import ./pool { Pool, Sender }
 
 with Fs, Disk, FileInfo, FileControl = FakeDisk.new()
 
+const path = "log/outcomes.jsonl"
 const now = Moment.from_seconds(60)
 
 fn opt_out(from: Str) -> Event { :opted_out(events.Reply { from, text: "STOP" }) }
@@ -17,7 +18,7 @@ fn session(recipients: [Str]) -> Text {
 
 test "each event is a line, which the next run reads" {
   _ = session(["a"])
-  expect io.read_text("log")
+  expect io.read_text(path)
     == `{"event":"opted_out","at":"1970-01-01T00:01:00.000Z","batch":0,"from":"a","text":"STOP"}`
       + "\n"
   expect session(["b"]) == "a" and session([]) == "a b"
@@ -26,7 +27,7 @@ test "each event is a line, which the next run reads" {
 test "a line that was cut short is dropped" {
   _ = session(["a", "b"])
   kept = each(1, 20, 88, 89, 90, 177)  // Each line has 89 bytes.
-  Fs.files["log"].truncate(kept)
+  Fs.files[path].truncate(kept)
   _ = session(["c"])
   expect session([]) == if kept < 89 { "c" } else { "a c" }
 }
@@ -34,10 +35,10 @@ test "a line that was cut short is dropped" {
 test "damage is dropped from the last batch, but not from an earlier one" {
   _ = session(["a"])
   _ = session(["b", "c"])
-  Fs.files["log"][100] = 0
+  Fs.files[path][100] = 0
   expect session(["d"]) == "a"
 
-  Fs.files["log"][20] = 0
+  Fs.files[path][20] = 0
   expect session([]) fails Damaged { line: 1 }
 }
 
@@ -49,7 +50,8 @@ test "a file that isn't a log, or doesn't add up, is left as it is" {
     `{"at":"1970-01-01T00:01:00Z","event":"sent","id":"never queued","segments":1,"batch":0}`
       + "\n",
   )
-  io.save("log", contents)
+  io.make_folders("log")
+  io.save(path, contents)
   expect session(["a"]) fails Damaged { line: 1 }
-  expect io.read_text("log") == contents
+  expect io.read_text(path) == contents
 }

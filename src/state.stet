@@ -4,6 +4,9 @@ import ./events { Event }
 import ./pace { Window }
 import ./pool { Pool }
 
+// A call whose answer was lost may still be on its way to the carrier, for this long.
+const time_in_transit = 10s
+
 pub type State {
   pub readonly lines: Map<Text, Line>,                // By sending number, in the pool's order.
   pub readonly homes: Map<Text, Text> = Map(),        // The number that each recipient hears from.
@@ -159,7 +162,7 @@ fn State.end_call(edit self, answered: events.Answered, at: Moment) {
 
   // The carrier may have counted the call at any time up to its end, whatever it answered.
   edit line = @lines[message.from]
-  line.window.count(at)
+  line.window.count(if answered.answer is :lost { at + time_in_transit } else { at })
   line.paused_until = at + Duration.from_ms(answered.pause_ms)
 
   message.failures = if answered.answer is :accepted { 0 } else { message.failures + 1 }

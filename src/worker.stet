@@ -41,10 +41,10 @@ type Worker {
 
 // Works until the input has ended and nothing more can be sent, or until a signal. Returns whether
 // all of the input could be read and understood.
-pub fn run(take letters: Alphabet, senders: Pool, api: Carrier, log_file: Path) -> Bool {
+pub fn run(take letters: Alphabet, senders: Pool, api: Carrier, log_folder: Path) -> Bool {
   (began, began_monotonic) = (Clock.now(), Clock.monotonic())
   var known = State(senders)
-  log = outcome_log.open(log_file, edit known, began)
+  log = outcome_log.open(log_folder, edit known, began)
   var worker = Worker {
     dispatcher: Dispatcher(letters, known),
     log,

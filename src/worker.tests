@@ -62,7 +62,7 @@ fn taken() -> Text {
 // The log's events about a message, in brief.
 fn story(id: Str) -> Text {
   var words = List<Text>()
-  for entry in (read_file("log") else panic("there's a log")).lines() {
+  for entry in (read_file("log/outcomes.jsonl") else panic("there's a log")).lines() {
     fields = json.parse(entry)
     if fields.at("id").as_text() != id { continue }
     words.push(fields.at("answer").as_text() else fields.at("event").text())
@@ -179,5 +179,74 @@ test "a second worker can't use the same log" {
       == CommandResult { exit_code: 3, stderr: "textpace: another worker is using the log\n" }
     first.close_input()
     expect first.wait_for_exit(1s) == 0
+  })
+}
+
+// ## Faults
+
+test "a disk that's slow doesn't make a message start late" {
+  with_carrier(() => {
+    process = start_command(command)
+    wait(1s)
+    set_disk_fault(:slow(3s))
+    process.type_text(message("a", ann, lasts: 2s))
+    process.close_input()
+    expect process.wait_for_exit(1m) == 0 and taken() == ""
+    expect story("a") == "queued sending deferred unsent (expired)"
+  })
+}
+
+test "nothing is sent that can't be logged" {
+  with_carrier(() => {
+    process = start_command(command)
+    wait(1s)
+    set_disk_fault(each(:full, :error))
+    process.type_text(message("a", ann) + "\n".repeat(each(0, 600_000)))
+    expect process.wait_for_exit(1m) == 3 and taken() == ""
+  })
+}
+
+test "setting the clock doesn't change the pace" {
+  with_carrier(() => {
+    process = start_command(command, piped_input: message("a", ann) + message("b", ann))
+    wait(1s)
+    move_clock(each(30m, -30m))
+    expect process.wait_for_exit(10s) == 0 and taken() == "a/1 from 1; b/1 from 1"
+  })
+}
+
+// Runs the worker inside `with_faults`, and then once more.
+fn check_recovery(with_faults: fn(Str)) {
+  with_carrier(() => {
+    // README.md asks this of the carrier.
+    scenarios.set_peer_deadline("carrier", 10s)
+    input = message("a", ann, "x".repeat(161)) + message("b", bob) + message("c", ann)
+    with_faults(input)
+
+    // Whoever wrote the input can't tell how much was read, and so gives all of it again.
+    expect run_command(command, input: input).exit_code == 0
+    expect taken() == "a/1 from 1; a/2 from 1; b/1 from 2; c/1 from 1"
+    for (id, parts) in [("a", 2), ("b", 1), ("c", 1)] {
+      expect story(id).count("accepted") == parts and story(id).count("sent") == 1
+    }
+  })
+}
+
+test "whatever fails, each message is sent once, from one number, within the limit" {
+  set_time_limit(120s)
+  check_recovery(input => { _ = simulate(() => run_command(command, input: input)) })
+}
+
+test "a run doesn't build on lines that a failed sync left behind" {
+  faults = "error(Disk.sync_yielding, 4, failed(other)), error(Disk.truncate_and_reopen, 1, failed(other)), late_power_loss(after_failed_sync, 1)"
+  check_recovery(input => {
+    _ = simulate(replay: faults, () => run_command(command, input: input))
+  })
+}
+
+test "a call that arrives after the worker was killed is within the limit too" {
+  faults = "crash(Net.connect, 2), slow(carrier_request, 1), order(73541153)"
+  check_recovery(input => {
+    _ = simulate(replay: faults, () => run_command(command, input: input))
   })
 }
