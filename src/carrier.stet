@@ -34,12 +34,14 @@ pub fn Carrier.send(self, call: Call) -> Report {
     status_only: true,
   }
 
+  began = Clock.monotonic()
   sent = @api.send("/", request)
   retry_after = if sent is :response(response) { response.retry_after(Clock.now()) } else { none }
   Report {
     id: call.id,
     answer: answer_in(sent),
     detail: sent.describe(),
+    took: Clock.monotonic() - began,
     retry_after: retry_after else 0s,
   }
 }

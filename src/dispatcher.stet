@@ -147,10 +147,16 @@ pub fn Dispatcher.start_calls(edit self, now: Now) -> List<Call> {
 }
 
 // How a call ended.
-pub data Report { id: Text, answer: events.Answer, detail: Text, retry_after: Duration = 0s }
+pub data Report {
+  id: Text,
+  answer: events.Answer,
+  detail: Text,
+  took: Duration = 0s,
+  retry_after: Duration = 0s,
+}
 
 pub fn Dispatcher.finish(edit self, report: Report, now: Now) {
-  Report { id, answer, detail, retry_after } = report
+  Report { id, answer, detail, took, retry_after } = report
   message = @known.messages[id]
   pause = match answer {
     :accepted | :rejected => 0s
@@ -158,7 +164,8 @@ pub fn Dispatcher.finish(edit self, report: Report, now: Now) {
   }
 
   part = message.segments_sent + 1
-  @record(:answered(events.Answered { id, part, answer, detail, pause_ms: pause.ms() }), now)
+  (took_ms, pause_ms) = (took.ms(), pause.ms())
+  @record(:answered(events.Answered { id, part, answer, detail, took_ms, pause_ms }), now)
   @review(id, now)
 }
 

@@ -48,7 +48,14 @@ pub data Duplicate { id: Text }
 pub data Sending { id: Text, part: Int, from: Text }
 
 // That call has ended, and its number rests for `pause_ms`.
-pub data Answered { id: Text, part: Int, answer: Answer, detail: Text, pause_ms: Int }
+pub data Answered {
+  id: Text,
+  part: Int,
+  answer: Answer,
+  detail: Text,
+  took_ms: Size,
+  pause_ms: Size,
+}
 
 pub type Answer =
   | accepted

@@ -42,8 +42,9 @@ pub fn Window.has_room(self, now: Moment) -> Bool {
   @recent.size < @rate.segments or @recent[0] + @rate.period <= now
 }
 
-// Predicts how long a segment waits behind `ahead` others, if the carrier answers at once.
-pub fn Window.wait_behind(self, ahead: Size, now: Moment) -> Duration {
+// Predicts how long a segment waits behind `ahead` others, if each call takes `call_time`.
+pub fn Window.wait_behind(self, ahead: Size, now: Moment, call_time: Duration = 0s) -> Duration {
+  require call_time >= 0s
   claim result >= 0s
   claim if ahead == 0 { (result == 0s) == @has_room(now) }
 
@@ -56,5 +57,7 @@ pub fn Window.wait_behind(self, ahead: Size, now: Moment) -> Duration {
     max(@recent[slot - never_used] + @rate.period - now, 0s)
   }
 
-  rest + @rate.period * (ahead / @rate.segments)
+  // Calls are made one at a time, and each is counted when it ends.
+  round = max(@rate.period + call_time, call_time * @rate.segments)
+  max(rest, call_time * slot) + round * (ahead / @rate.segments)
 }

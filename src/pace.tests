@@ -36,3 +36,15 @@ test "a prediction is when a sender that tries every second gets its turn" (
     expect window.wait_behind(ahead, asked_at) == now - asked_at
   }
 }
+
+test "a prediction allows for the time that calls take" {
+  rate = Rate { segments: each(1..5), period: 5s }
+  call_time = each(1s, 2s, 7s)
+  var now = start, ended = List<Moment>()
+  for ahead in 0..12 {
+    while ended.count(at => now - at < 5s) >= rate.segments { now += 1s }
+    expect Window(rate).wait_behind(ahead, start, call_time) == now - start
+    now += call_time
+    ended.push(now)
+  }
+}

@@ -17,7 +17,7 @@ pub fn wait_to_start(line: Line, now: Now) -> Duration { wait_behind(line, line.
 
 pub fn wait_behind(line: Line, ahead: Size, now: Now) -> Duration {
   resumes = max(line.paused_until else now.steady, now.steady)
-  (resumes - now.steady) + line.window.wait_behind(ahead, resumes)
+  (resumes - now.steady) + line.window.wait_behind(ahead, resumes, line.call_time)
 }
 
 // Burden is time first, so a fast number takes more than a slow one. The rest spreads recipients

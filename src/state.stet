@@ -30,6 +30,7 @@ pub data Line {
   backlog: Size = 0,                          // The segments that the queue has yet to send.
   recipients: Size = 0,
   paused_until: Moment? = none,
+  call_time: Duration = 0s,  // A moving average of its accepted calls.
 }
 
 // Such a line never sends, so its rate isn't used.
@@ -171,6 +172,7 @@ fn State.end_call(edit self, answered: events.Answered, at: Moment) {
       message.segments_sent += 1
       message.is_in_doubt = false
       line.backlog -= 1
+      line.call_time = (line.call_time * 7 + Duration.from_ms(answered.took_ms)) / 8
     }
     :rejected => message.is_rejected = true
     :lost => message.is_in_doubt = true

@@ -101,6 +101,20 @@ test "numbers call at the same time, and replies and receipts are heard meanwhil
   })
 }
 
+test "predictions learn how slow the carrier is" {
+  with_carrier(() => {
+    set_peer("carrier", :slow(5s))
+    expect run_command(command, input: message("a", ann, "x".repeat(153 * 10))).exit_code == 0
+
+    // By the limit alone c would start in 50 s, but with these calls it takes 70.
+    input = message("b", ann, "x".repeat(153 * 4))
+      + message("c", ann, lasts: 60s)
+      + message("d", ann, lasts: 75s)
+    expect run_command(command, input: input).exit_code == 0
+    expect story("c") == "refused (too_late)" and story("d") == "queued sending accepted sent"
+  })
+}
+
 test "each of the carrier's failures is told apart" {
   failures: List<(scenarios.PeerResponse, Text)> = [
     (:status(422), "rejected unsent (rejected)"),
