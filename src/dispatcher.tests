@@ -174,6 +174,16 @@ test "a started message doesn't hold up its number for ever" {
   expect bench.news() == "a/2 from 1; ".repeat(5) + "a unsent carrier_unavailable"
 }
 
+test "a started message that has already failed too often ends at its expiry" {
+  var bench = Bench([9])
+  bench.submit("a", ann, "xy", lasts: 20s)
+  bench.step()
+  for _ in 0..5 { bench.step(:deferred) }
+  _ = bench.news()
+  bench.step(:deferred)
+  expect bench.news() == "a unsent carrier_unavailable" and bench.elapsed == 20s
+}
+
 test "a rejected message isn't tried again" {
   var bench = Bench([9])
   bench.submit("a", ann, "xy")
@@ -340,4 +350,134 @@ test "a number that has left the pool file is out of service" {
   bench.restart([1])
   expect bench.news() == "b moved to 1"
   expect bench.service("2", true) fails NotInPool {}
+}
+
+// ## The rules, over random stories
+
+table Person | phone: Str {
+  ann        | "+15550001"
+  bob        | "+15550002"
+  cat        | "+15550003"
+}
+
+table Number | digits: Str | limit: Int {
+  slow       | "1"         | 1
+  fast       | "2"         | 3
+}
+
+type Step =
+  | submit(to: Person, parts: u8, seconds: u8)
+  | wait(seconds: u8)
+  | answer(Number, events.Answer)
+  | accept_all
+  | stop(Person)
+  | service(Number, Bool)
+  | crash
+
+// What an onlooker knows. It has its own account of the rules, and never reads the state.
+type Onlooker {
+  down: Set<Text> = Set(),
+  stopped: Set<Text> = Set(),
+  heard_from: Map<Text, Text> = Map(),  // It's forgotten when that number goes down.
+  submitted: Map<Text, Submission> = Map(),
+  received: Map<Text, Text> = Map(),  // What the carrier has accepted of each text.
+  // Where a message came from, once the carrier may have some of it.
+  origins: Map<Text, Text> = Map(),
+  open: Map<Text, Call> = Map(),
+  calls: List<(Text, Duration)> = [],
+  log: List<(Event, Moment)> = [],
+}
+
+fn Onlooker.see(edit self, call: Call, elapsed: Duration) {
+  @calls.push((call.from, elapsed))
+  for number in Number.all {
+    expect @calls.count(((from, at)) => from == number.digits and elapsed - at < 10s)
+      <= number.limit
+  }
+
+  expect not @down.has(call.from) and @heard_from.get_or_insert(call.to, call.from) == call.from
+  expect (@origins.get(call.id) else call.from) == call.from
+
+  submission = @submitted[call.id]
+  so_far = @received[call.id]
+  expect call.to == submission.to and submission.text.starts_with(so_far + call.text)
+  if so_far.is_empty() {
+    expect start + elapsed < submission.expires and not @stopped.has(call.to)
+  }
+
+  expect @open.put(call.from, call) is none
+}
+
+fn Onlooker.answer(edit self, edit bench: Bench, number: Number, answer: events.Answer) {
+  call = @open.swap_remove(number.digits) else return
+  if answer is :accepted { @received[call.id].add(call.text) }
+  if answer is :accepted | :lost { @origins[call.id] = call.from }
+  bench.answer(call.id, answer)
+}
+
+fn Onlooker.play(edit self, edit bench: Bench, step: Step) {
+  match step {
+    :submit(person, parts, seconds) => {
+      id = "m{@submitted.size}"
+      expires = start + bench.elapsed + 1s * seconds
+      @submitted[id] = Submission { id, to: person.phone, text: "xyz"[..parts % 3 + 1], expires }
+      @received[id] = ""
+      bench.handle(:message(@submitted[id]))
+    }
+    :wait(seconds) => bench.elapsed += 1s * (seconds % 16)
+    :answer(number, answer) => @answer(edit bench, number, answer)
+    :accept_all => for number in Number.all { @answer(edit bench, number, :accepted) }
+    :stop(person) => {
+      _ = @stopped.add(person.phone)
+      bench.reply(person.phone, "STOP")
+    }
+    :service(number, in_service) => {
+      _ = if in_service { @down.swap_remove(number.digits) } else { @down.add(number.digits) }
+      if not in_service { @heard_from.retain((_, from) => from != number.digits) }
+      bench.service(number.digits, in_service)
+    }
+    :crash => {
+      for _, call in @open { @origins[call.id] = call.from }
+      @open.clear()
+      var known = State(pool_of(Number.all.map(number => number.limit)))
+      for (event, at) in @log { known.apply(json.decode<Event>(json.encode(event)), at) }
+      bench.dispatcher = Dispatcher(one_letter_each(), known)
+      bench.dispatcher.resume(bench.now())
+    }
+  }
+
+  for call in bench.start_calls() { @see(call, bench.elapsed) }
+  for event in bench.dispatcher.take_events() { @log.push((event, bench.now().steady)) }
+  expect bench.dispatcher.idle_time(bench.now()) > 0s  // Otherwise the worker would spin.
+}
+
+test "whatever happens, the rules hold and each message gets one true outcome" (
+  rounds: List<List<Step>>,
+) {
+  var bench = Bench(Number.all.map(number => number.limit)), onlooker = Onlooker {}
+  for steps in rounds {
+    for step in steps { onlooker.play(edit bench, step) }
+  }
+
+  onlooker.play(edit bench, :service(:fast, true))
+  while bench.dispatcher.has_work() or bench.dispatcher.has_open_call() {
+    onlooker.play(edit bench, :accept_all)
+    onlooker.play(edit bench, :wait(5))
+  }
+
+  var ended = List<Text>()
+  for (event, _) in onlooker.log {
+    (id, segments) = match event {
+      :refused(refused) => (refused.id, 0)
+      :sent(sent) => (sent.id, sent.segments)
+      :unsent(dropped) | :unconfirmed(dropped) => (dropped.id, dropped.segments_sent)
+      else => continue
+    }
+
+    expect onlooker.received[id].size == segments
+    expect (onlooker.received[id] == onlooker.submitted[id].text) == (event is :sent(_))
+    ended.push(id)
+  }
+
+  expect ended.sorted() == onlooker.submitted.keys().sorted()
 }

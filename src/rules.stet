@@ -5,9 +5,6 @@ import ./state { Line, Message, State }
 
 const max_backoff = 30s
 
-// A message that has started outlives its expiry, until a segment has failed this many times.
-const max_failures = 5
-
 // Expiries follow the wall clock. Rate limits follow `steady`, which begins at the wall clock's
 // time and is never set, so that correcting the clock can't release a burst.
 pub data Now { wall: Moment, steady: Moment }
@@ -72,7 +69,7 @@ pub fn obstacle(known: State, message: Message, now: Now) -> Obstacle? {
   // A phone can't join segments from two numbers, and one in doubt might arrive from both.
   can_move = message.segments_sent == 0 and not message.is_in_doubt
   if is_stranded(known, message) and not can_move { return :number_out_of_service }
-  if is_expired and message.failures >= max_failures { return :carrier_unavailable }
+  if is_expired and message.can_expire() { return :carrier_unavailable }
   none
 }
 

@@ -7,13 +7,15 @@ import ./pool { Pool }
 // A call whose answer was lost may still be on its way to the carrier, for this long.
 const time_in_transit = 10s
 
+const max_failures = 5
+
 pub type State {
   pub readonly lines: Map<Text, Line>,                // By sending number, in the pool's order.
   pub readonly homes: Map<Text, Text> = Map(),        // The number that each recipient hears from.
   pub readonly messages: Map<Text, Message> = Map(),  // Those that are still queued, by id.
   // Every message that was ever queued, by id.
   pub readonly deliveries: Map<Text, Delivery> = Map(),
-  // The expiry and id of each message that hasn't started, and isn't in a call.
+  // The expiry and id of each message that can expire, and isn't in a call.
   pub readonly expiries: SortedSet<(Moment, Text)> = SortedSet(),
   // The ids that are queued for each recipient who has any, by ticket.
   waiting: Map<Text, SortedMap<Int, Text>> = Map(),
@@ -58,6 +60,9 @@ pub data Message {
 }
 
 pub fn Message.segments_left(self) -> Int { @segments.size - @segments_sent }
+
+// A message that has started outlives its expiry, unless a segment keeps failing.
+pub fn Message.can_expire(self) -> Bool { @segments_sent == 0 or @failures >= max_failures }
 
 // What the receipts have said about a message.
 pub data Delivery {
@@ -179,7 +184,7 @@ fn State.end_call(edit self, answered: events.Answered, at: Moment) {
     :deferred => {}
   }
 
-  if message.segments_sent == 0 { _ = @expiries.add((message.expires, answered.id)) }
+  if message.can_expire() { _ = @expiries.add((message.expires, answered.id)) }
 }
 
 fn State.add_receipt(edit self, receipt: events.Receipt, settles: Bool) {
