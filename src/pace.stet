@@ -1,6 +1,7 @@
 // One sending number's rate limit, as a sliding window over the segments that it has sent.
 
 pub type Count = Int where 1 <= it <= 1_000_000_000
+pub type CallTime = Duration where it >= 0s
 
 // At most `segments` in any stretch of time that's shorter than `period`.
 pub data Rate { segments: Count, period: Duration } where period > 0s
@@ -43,8 +44,7 @@ pub fn Window.has_room(self, now: Moment) -> Bool {
 }
 
 // Predicts how long a segment waits behind `ahead` others, if each call takes `call_time`.
-pub fn Window.wait_behind(self, ahead: Size, now: Moment, call_time: Duration = 0s) -> Duration {
-  require call_time >= 0s
+pub fn Window.wait_behind(self, ahead: Size, now: Moment, call_time: CallTime = 0s) -> Duration {
   claim result >= 0s
   claim if ahead == 0 { (result == 0s) == @has_room(now) }
 

@@ -40,6 +40,15 @@ pub fn number_for(known: State, to: Str, now: Now) -> Text? {
 }
 
 pub fn least_burdened(lines: Map<Text, Line>, now: Now) -> Text? {
+  claim if result is some(chosen) { lines.get(chosen) is some(line) and line.is_in_service }
+  claim every _, line in lines {
+    if line.is_in_service {
+      result is some(chosen)
+        and lines.get(chosen) is some(least)
+        and burden(least, now) <= burden(line, now)
+    }
+  }
+
   var best: Text? = none
   for number, line in lines {
     if not line.is_in_service { continue }
@@ -89,6 +98,30 @@ pub Call is Json
 
 // The segment that a number may send now, if any. Every call to the carrier comes from here.
 pub fn next_call(known: State, number: Str, now: Now) -> Call? {
+  // The number is in service and under its limit, and is the one that the recipient hears from.
+  claim if result is some(call) {
+    call.from == number
+      and known.homes.get(call.to) == call.from
+      and known.lines.get(number) is some(sender)
+      and sender.is_in_service
+      and sender.window.is_under_limit(now.steady)
+  }
+
+  // It's the next segment of a queued message, for that message's recipient.
+  claim if result is some(call) {
+    known.messages.get(call.id) is some(queued)
+      and not queued.is_in_call
+      and call.to == queued.to
+      and call.expires == queued.expires
+      and call.part == queued.segments_sent + 1
+      and queued.segments.get(call.part - 1) == call.text
+  }
+
+  // No message starts after its expiry or an opt-out.
+  claim if result is some(call) and call.part == 1 {
+    now.wall < call.expires and not known.opted_out.has(call.to)
+  }
+
   line = try known.lines.get(number)
   if line.paused_until is some(resumes) and now.steady < resumes { return none }
   if not line.window.has_room(now.steady) { return none }

@@ -32,7 +32,7 @@ pub data Line {
   backlog: Size = 0,                          // The segments that the queue has yet to send.
   recipients: Size = 0,
   paused_until: Moment? = none,
-  call_time: Duration = 0s,  // A moving average of its accepted calls.
+  call_time: pace.CallTime = 0s,  // A moving average of its accepted calls.
 }
 
 // Such a line never sends, so its rate isn't used.
@@ -90,6 +90,10 @@ pub fn State.queued_for(self, recipient: Str) -> List<Text> {
 
 // `at` is a time on the clock that the rate limits follow.
 pub fn State.apply(edit self, event: Event, at: Moment) {
+  // An opt-out takes effect, and nothing undoes it.
+  claim if event is :opted_out(reply) { @opted_out.has(reply.from) }
+  claim every recipient in old @opted_out { @opted_out.has(recipient) }
+
   match event {
     :queued(queued) => @add_message(queued)
     :sending(sending) => @begin_call(sending)
