@@ -1,5 +1,7 @@
 // The carrier's API, which takes one segment in each POST.
+import codec
 import json
+import sha256
 import web
 import ./dispatcher { Report }
 import ./events { Answer }
@@ -25,7 +27,8 @@ pub fn Carrier.send(self, call: Call) -> Report {
     return Report { id: call.id, answer: :deferred, detail: "it expired just before the call" }
   }
 
-  key = "{call.id.percent_encode()}/{call.part}"
+  // An id can be any text, of any length, and a header can't.
+  key = "{codec.hex(sha256.sha256(call.id))}-{call.part}"
   body = json.encode(call)
   request = web.Request {
     method: "POST",
@@ -52,7 +55,7 @@ fn answer_in(sent: web.SendResult) -> Answer {
   match sent.status() {
     some(200..=299) => :accepted
     // Only these blame the segment. A wrong token or URL mustn't throw the whole queue away.
-    some(400 | 413 | 422 | 431) => :rejected
+    some(400 | 413 | 422) => :rejected
     _ if sent is :invalid(_) => :rejected
     _ if sent.shows_not_done() => :deferred
     else => :lost

@@ -77,7 +77,8 @@ test "it sends its input at the pool's pace, and then ends" {
     input = message("a", ann, "€".repeat(81)) + message("b ø", bob) + message("c", ann, lasts: 15s)
     expect run_command(command, input: input.trim()) == CommandResult {}
     expect taken() == "a/1 from 1; a/2 from 1; b ø/1 from 2"
-    expect Peers.taken["a/2"].text == "€".repeat(5) and Peers.taken["a/2"].to == ann
+    second = Peers.taken["ca978112ca1bbdcafac231b39a23dc4da786eff8147c4e72b9807785afee48bb-2"]
+    expect second.text == "€".repeat(5) and second.to == ann
     expect story("a") == "queued sending accepted sending accepted sent"
     expect story("c") == "refused (too_late)"
   })
@@ -129,6 +130,13 @@ test "each of the carrier's failures is told apart" {
     set_peer("carrier", failure)
     expect run_command(command, input: message("a", ann, lasts: 5s)).exit_code == 0
     expect story("a") == "queued sending {ending}"
+  })
+}
+
+test "an id that's too long for a header is sent like any other" {
+  with_carrier(() => {
+    expect run_command(command, input: message("é".repeat(20_000), ann)) == CommandResult {}
+    expect Peers.taken.keys().map(key => key.size) == [66]
   })
 }
 
