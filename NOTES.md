@@ -20,3 +20,33 @@
 5. No message to me starts after I've asked to stop.
 6. No message is lost or sent twice: each one that's queued ends with one outcome in the log, even
    if the worker is killed and started again.
+
+## Other rules that a user would notice
+- A message starts when the worker begins its first call, which has to be strictly before its expiry.
+- An opt-out counts from when the worker reads it. Input that's already waiting is read before more
+  is sent, so a flood of input holds sending back while it lasts.
+- A reply asks to stop if it begins with STOP, STOPALL, UNSUBSCRIBE, OPTOUT or REVOKE, is just CANCEL,
+  END or QUIT, or has a phrase such as "please stop" (src/replies.stet). Case and punctuation don't
+  matter. Only English is recognized.
+- A message's `to` is a + and 7 to 15 digits. A reply's `from` may be punctuated in any way, but needs
+  its country code.
+- The least burdened number is the one that could start a message soonest. Ties go to fewer queued
+  segments, then fewer recipients, then the pool's order.
+- A prediction counts the queue, the limit, any pause and how long recent calls took. It's an
+  estimate, so a queued message can still expire.
+- An id that was queued can never be used again. One that was refused can.
+- Every call counts against the limit from when it ends, even one that failed. One whose answer was
+  lost counts from 10 s later. A number has one call open at a time, and may use its limit in a burst.
+- After a failed call a number rests for 1 s, doubling up to 30 s, or for the carrier's Retry-After if
+  that's longer. Its whole queue waits.
+- A started message is given up once it has expired and a segment has failed five times in a row.
+- When a number goes out of service or leaves the pool file, its waiting messages go to the back of
+  other queues, and those recipients don't move back. A message that may have started is given up.
+- A number stays out of service across restarts. With none in service, new messages are refused and
+  queued ones wait, for the next run if the input has ended.
+- The first receipt for a segment stands. `delivered` can come before `sent`, or after `unconfirmed`.
+- Setting the clock during a run moves expiries, but not the pace. Between runs, the pace goes by the
+  times in the log.
+- Damage in the log's last batch of lines is taken for a crash's, and dropped with a warning. Damage
+  anywhere else keeps the worker from starting. Only one worker at a time can use a log, and workers
+  with different logs mustn't share numbers.
