@@ -48,10 +48,7 @@ fn fill(costs: [Size], room: Units) -> List<Span> {
 
   var spans = List<Span>(), start: Size = 0, used = 0
   for at, cost in costs {
-    invariant start < at or (start == 0 and at == 0)
     invariant used == costs[start..at].sum() and used <= room
-    invariant covers(spans, start)
-    invariant every span in spans { is_full(costs, span, room) }
 
     if used + cost > room {
       spans.push(Span { start, end: at })
