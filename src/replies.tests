@@ -14,6 +14,39 @@ test "these ask to stop" {
   )
 }
 
+// The next three spell their words out, so that one that's lost from the code's lists is missed.
+fn in_any_style(words: Str) -> Text {
+  each(copy words, unicode.upper(words), " {words}!\n", words.replace(" ", " - "))
+}
+
+test "each opener asks to stop, alone or with more after it" {
+  opener = each("Stop", "StopAll", "Unsubscribe", "OptOut", "Opt out", "Revoke")
+  expect asks_to_stop(in_any_style(opener + each("", " now, thanks")))
+  expect not asks_to_stop("{opener}s are rare")
+}
+
+test "each keyword asks to stop, but only alone" {
+  keyword = each("Cancel", "End", "Quit")
+  expect asks_to_stop(in_any_style(keyword))
+  expect not asks_to_stop("{keyword} my booking") and not asks_to_stop("I may {keyword}")
+}
+
+// It's tried after other words too, or an opener would hide the loss of a phrase that begins with
+// one.
+test "each phrase asks to stop, wherever it stands" {
+  phrase = each(
+    "please stop",
+    "pls stop",
+    "stop texting",
+    "stop sending",
+    "stop messaging",
+    "unsubscribe",
+    "opt out",
+    "opt me out",
+  )
+  expect asks_to_stop(in_any_style(each("", "Wrong number, ") + phrase + each("", " thanks")))
+}
+
 test "these don't" {
   expect not asks_to_stop(
     each("", "YES", "I'm at the bus stop", "Cancel my 3pm", "Stopping by", "End of the road")
