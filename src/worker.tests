@@ -19,6 +19,7 @@ const bob = "+15550002"
 shared type FakeCarrier {
   taken: Map<Text, Call> = Map(),
   last_call: Map<Text, MonotonicTime> = Map(),
+  arrivals: Map<Text, List<Moment>> = Map(),  // When each call came, by its message's id.
 }
 
 FakeCarrier is Peers {
@@ -30,6 +31,7 @@ FakeCarrier is Peers {
     now = Clock.monotonic()
     if @last_call.put(call.from, now) is some(before) { expect now - before >= 10s }
 
+    @arrivals.get_or_insert(call.id, []).push(request.at)
     @taken[request.header("idempotency-key") else panic("a call has a key")] = call
     FakeResponse { status: 202 }
   }
@@ -59,10 +61,12 @@ fn taken() -> Text {
   Peers.taken.map((_, call) => "{call.id}/{call.part} from {call.from}").sorted().join("; ")
 }
 
+fn log_text() -> Text { read_file("log/outcomes.jsonl") else panic("there's a log") }
+
 // The log's events about a message, in brief.
 fn story(id: Str) -> Text {
   var words = List<Text>()
-  for entry in (read_file("log/outcomes.jsonl") else panic("there's a log")).lines() {
+  for entry in log_text().lines() {
     fields = json.parse(entry)
     if fields.at("id").as_text() != id { continue }
     words.push(fields.at("answer").as_text() else fields.at("event").text())
@@ -237,38 +241,72 @@ test "setting the clock doesn't change the pace" {
   })
 }
 
-// Runs the worker inside `with_faults`, and then once more.
-fn check_recovery(with_faults: fn(Str)) {
+// Gives the scene the input for a run that it will disturb.
+fn with_recovery(scene: fn(Str)) {
   with_carrier(() => {
     // README.md asks this of the carrier.
     scenarios.set_peer_deadline("carrier", 10s)
-    input = message("a", ann, "x".repeat(161)) + message("b", bob) + message("c", ann)
-    with_faults(input)
-
-    // Whoever wrote the input can't tell how much was read, and so gives all of it again.
-    expect run_command(command, input: input).exit_code == 0
-    expect taken() == "a/1 from 1; a/2 from 1; b/1 from 2; c/1 from 1"
-    for (id, parts) in [("a", 2), ("b", 1), ("c", 1)] {
-      expect story(id).count("accepted") == parts and story(id).count("sent") == 1
-    }
+    scene(message("a", ann, "x".repeat(161)) + message("b", bob) + message("c", ann))
   })
+}
+
+// Runs the worker once more. Whoever wrote the input can't tell how much was read, and so gives all
+// of it again.
+fn check_recovery(input: Str) {
+  expect run_command(command, input: input).exit_code == 0
+  scenarios.power_loss()
+  expect taken() == "a/1 from 1; a/2 from 1; b/1 from 2; c/1 from 1"
+  for (id, parts) in [("a", 2), ("b", 1), ("c", 1)] {
+    expect story(id).count("accepted") == parts and story(id).count("sent") == 1
+  }
 }
 
 test "whatever fails, each message is sent once, from one number, within the limit" {
   set_time_limit(120s)
-  check_recovery(input => { _ = simulate(() => run_command(command, input: input)) })
+  with_recovery(input => {
+    _ = simulate(() => run_command(command, input: input))
+    check_recovery(input)
+  })
 }
+
+// The next two replay faults by call number, which any edit may shift. So each also checks that its
+// faults did what they're there for. If that fails, find the new numbers, and keep the check.
 
 test "a run doesn't build on lines that a failed sync left behind" {
   faults = "error(Disk.sync_yielding, 4, failed(other)), error(Disk.truncate_and_reopen, 1, failed(other)), late_power_loss(after_failed_sync, 1)"
-  check_recovery(input => {
-    _ = simulate(replay: faults, () => run_command(command, input: input))
+  with_recovery(input => {
+    stopped = simulate(replay: faults, () => run_command(command, input: input))
+
+    // The faults landed: the first batch reads back, but isn't on the disk.
+    expect stopped.exit_code == 3 and taken() == ""
+    expect story("a") == "queued sending" and story("c") == "queued"
+    expect scenarios.main_host().edit_disk(disk => disk.has_lost_writes())
+
+    check_recovery(input)
   })
 }
 
 test "a call that arrives after the worker was killed is within the limit too" {
   faults = "crash(Net.connect, 2), slow(carrier_request, 1), order(73541153)"
-  check_recovery(input => {
-    _ = simulate(replay: faults, () => run_command(command, input: input))
+  with_recovery(input => {
+    killed = simulate(replay: faults, () => run_command(command, input: input))
+
+    // The kill landed: a call is open, and the carrier doesn't have it yet.
+    expect killed.exit_code == 137 and story("a") == "queued sending" and taken() == ""
+
+    check_recovery(input)
+
+    // The delay landed: that call came, and only after the next run had taken it for lost.
+    expect story("a") == "queued sending lost duplicate sending accepted sending accepted sent"
+    expect Peers.arrivals["a"].size == 3 and Peers.arrivals["a"][0] > first_answer_time("a")
   })
+}
+
+fn first_answer_time(id: Str) -> Moment {
+  for logged in log_text().lines() {
+    entry = json.decode<outcome_log.Entry>(logged)
+    if entry.event.value is :answered(answered) and answered.id == id { return entry.at }
+  }
+
+  panic("the message has an answer")
 }
