@@ -360,9 +360,32 @@ table Person | phone: Str {
   cat        | "+15550003"
 }
 
-table Number | digits: Str | limit: Int {
-  slow       | "1"         | 1
-  fast       | "2"         | 3
+table Number | digits: Str {
+  one        | "1"
+  two        | "2"
+  three      | "3"
+}
+
+// The pool files that a run may be given. Each lists numbers, with their segments and seconds.
+type Lineup = usual | tighter | reordered | shrunk | replaced | grown
+
+fn Lineup.pool(self) -> Pool {
+  rows: List<(Text, Int, Int)> = match self {
+    :usual => [("1", 1, 10), ("2", 3, 10)]
+    :tighter => [("1", 1, 25), ("2", 2, 10)]
+    :reordered => [("2", 1, 4), ("1", 4, 10)]
+    :shrunk => [("1", 1, 10)]
+    :replaced => [("2", 3, 10), ("3", 2, 10)]
+    :grown => [("1", 1, 10), ("2", 3, 10), ("3", 2, 10)]
+  }
+
+  Pool {
+    numbers: rows.map(((number, segments, per_seconds)) => Sender {
+      number,
+      segments,
+      per_seconds,
+    }),
+  }
 }
 
 type Step =
@@ -371,29 +394,38 @@ type Step =
   | answer(Number, events.Answer)
   | accept_all
   | stop(Person)
+  | receipt(call: u8, inputs.Status)
+  | stray_receipt(message: u8, part: u8)
   | service(Number, Bool)
   | crash
+  | restart(Lineup)
 
 // What an onlooker knows. It has its own account of the rules, and never reads the state.
 type Onlooker {
+  lineup: Lineup = :usual,
   down: Set<Text> = Set(),
   stopped: Set<Text> = Set(),
-  heard_from: Map<Text, Text> = Map(),  // It's forgotten when that number goes down.
+  heard_from: Map<Text, Text> = Map(),  // It's forgotten when that number leaves service.
   submitted: Map<Text, Submission> = Map(),
   received: Map<Text, Text> = Map(),  // What the carrier has accepted of each text.
   // Where a message came from, once the carrier may have some of it.
   origins: Map<Text, Text> = Map(),
   open: Map<Text, Call> = Map(),
-  calls: List<(Text, Duration)> = [],
+  calls: List<(Call, Duration)> = [],
+  receipts: List<inputs.Receipt> = [],  // Those that weren't to be ignored.
   log: List<(Event, Moment)> = [],
 }
 
+fn Onlooker.sender(self, number: Str) -> Sender? {
+  @lineup.pool().numbers.first_where(sender => sender.number == number)
+}
+
 fn Onlooker.see(edit self, call: Call, elapsed: Duration) {
-  @calls.push((call.from, elapsed))
-  for number in Number.all {
-    expect @calls.count(((from, at)) => from == number.digits and elapsed - at < 10s)
-      <= number.limit
-  }
+  @calls.push((call, elapsed))
+  sender = @sender(call.from) else panic("a call is from a number in the pool")
+  period = 1s * sender.per_seconds
+  expect @calls.count(((made, at)) => made.from == call.from and elapsed - at < period)
+    <= sender.segments
 
   expect not @down.has(call.from) and @heard_from.get_or_insert(call.to, call.from) == call.from
   expect (@origins.get(call.id) else call.from) == call.from
@@ -415,6 +447,41 @@ fn Onlooker.answer(edit self, edit bench: Bench, number: Number, answer: events.
   bench.answer(call.id, answer)
 }
 
+// What the log should say of a receipt.
+fn Onlooker.verdict(edit self, heard: inputs.Receipt) -> Event {
+  receipt = events.Receipt { id: heard.id, part: heard.part }
+  earlier = @receipts.filter(other => other.id == heard.id)
+  was_called = @calls.any(((call, _)) => call.id == heard.id and call.part == heard.part)
+  if not was_called
+      or earlier.any(other => other.part == heard.part or other.status is :undelivered) {
+    return :receipt_ignored(receipt)
+  }
+
+  @receipts.push(heard)
+  if heard.status is :undelivered { return :undelivered(receipt) }
+  is_last = earlier.size + 1 == @submitted[heard.id].text.size
+  if is_last { :delivered(receipt) } else { :part_delivered(receipt) }
+}
+
+fn Onlooker.receipt(edit self, edit bench: Bench, heard: inputs.Receipt) {
+  bench.handle(:receipt(heard))
+  verdict = @verdict(heard)
+  expect bench.dispatcher.unsaved == [verdict]
+}
+
+// Kills the worker, and starts another on its log.
+fn Onlooker.restart(edit self, edit bench: Bench, lineup: Lineup) {
+  for _, call in @open { @origins[call.id] = call.from }
+  @open.clear()
+  @lineup = lineup
+  @heard_from.retain((_, from) => lineup.pool().numbers.any(sender => sender.number == from))
+
+  var known = State(lineup.pool())
+  for (event, at) in @log { known.apply(json.decode<Event>(json.encode(event)), at) }
+  bench.dispatcher = Dispatcher(one_letter_each(), known)
+  bench.dispatcher.resume(bench.now())
+}
+
 fn Onlooker.play(edit self, edit bench: Bench, step: Step) {
   match step {
     :submit(person, parts, seconds) => {
@@ -431,19 +498,23 @@ fn Onlooker.play(edit self, edit bench: Bench, step: Step) {
       _ = @stopped.add(person.phone)
       bench.reply(person.phone, "STOP")
     }
+    :receipt(back, status) => if @calls.get(@calls.size - 1 - back % 4) is some((call, _)) {
+      @receipt(edit bench, inputs.Receipt { id: call.id, part: call.part, status })
+    }
+    :stray_receipt(back, part) => {
+      id = "m{@submitted.size - back % 4}"
+      @receipt(edit bench, inputs.Receipt { id, part: part % 5, status: :delivered })
+    }
+    :service(number, in_service) if @sender(number.digits) is none => {
+      expect bench.service(number.digits, in_service) fails NotInPool {}
+    }
     :service(number, in_service) => {
       _ = if in_service { @down.swap_remove(number.digits) } else { @down.add(number.digits) }
       if not in_service { @heard_from.retain((_, from) => from != number.digits) }
       bench.service(number.digits, in_service)
     }
-    :crash => {
-      for _, call in @open { @origins[call.id] = call.from }
-      @open.clear()
-      var known = State(pool_of(Number.all.map(number => number.limit)))
-      for (event, at) in @log { known.apply(json.decode<Event>(json.encode(event)), at) }
-      bench.dispatcher = Dispatcher(one_letter_each(), known)
-      bench.dispatcher.resume(bench.now())
-    }
+    :crash => @restart(edit bench, @lineup)
+    :restart(lineup) => @restart(edit bench, lineup)
   }
 
   for call in bench.start_calls() { @see(call, bench.elapsed) }
@@ -454,12 +525,13 @@ fn Onlooker.play(edit self, edit bench: Bench, step: Step) {
 test "whatever happens, the rules hold and each message gets one true outcome" (
   rounds: List<List<Step>>,
 ) {
-  var bench = Bench(Number.all.map(number => number.limit)), onlooker = Onlooker {}
+  var onlooker = Onlooker {}
+  var bench = Bench { dispatcher: Dispatcher(one_letter_each(), State(onlooker.lineup.pool())) }
   for steps in rounds {
     for step in steps { onlooker.play(edit bench, step) }
   }
 
-  onlooker.play(edit bench, :service(:fast, true))
+  onlooker.play(edit bench, :service(if onlooker.lineup is :shrunk { :one } else { :two }, true))
   while bench.dispatcher.has_work() or bench.dispatcher.has_open_call() {
     onlooker.play(edit bench, :accept_all)
     onlooker.play(edit bench, :wait(5))
