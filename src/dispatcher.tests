@@ -5,11 +5,14 @@ const ann = "+15550001"
 const bob = "+15550002"
 const cat = "+15550003"
 
-// A dispatcher with a clock of its own. Each letter of a text is one segment.
+// A dispatcher with a clock of its own. An x, y or z fills one segment, and a w is too large.
 type Bench { dispatcher: Dispatcher, elapsed: Duration = 0s }
 
 fn one_letter_each() -> Alphabet {
-  costs: List<alphabet.Cost> = [alphabet.Cost { units: 1, characters: "xyz" }]
+  costs: List<alphabet.Cost> = [
+    alphabet.Cost { units: 1, characters: "xyz" },
+    alphabet.Cost { units: 2, characters: "w" },
+  ]
   Alphabet(alphabet.Table {
     encodings: [alphabet.Encoding { name: "tiny", single: 1, multipart: 1, costs }],
   })
@@ -388,17 +391,33 @@ fn Lineup.pool(self) -> Pool {
   }
 }
 
+table Flaw  | text: Str {
+  empty     | ""
+  unknown   | "xq"
+  too_large | "xw"
+}
+
 type Step =
   | submit(to: Person, parts: u8, seconds: u8)
+  | submit_flawed(to: Person, Flaw)
   | wait(seconds: u8)
   | answer(Number, events.Answer)
   | accept_all
+  | outage(rounds: u8)  // The carrier defers every call for a while.
   | stop(Person)
   | receipt(call: u8, inputs.Status)
   | stray_receipt(message: u8, part: u8)
   | service(Number, Bool)
   | crash
   | restart(Lineup)
+
+// A message that has been queued, and has no outcome yet.
+data Pending {
+  id: Text,
+  from: Text,
+  has_lost_number: Bool = false,       // That number has left service since the message joined it.
+  failures: List<events.Answer> = [],  // The answers since a segment was last accepted.
+}
 
 // What an onlooker knows. It has its own account of the rules, and never reads the state.
 type Onlooker {
@@ -410,6 +429,7 @@ type Onlooker {
   received: Map<Text, Text> = Map(),  // What the carrier has accepted of each text.
   // Where a message came from, once the carrier may have some of it.
   origins: Map<Text, Text> = Map(),
+  pending: List<Pending> = [],  // In the order that they joined their queues.
   open: Map<Text, Call> = Map(),
   calls: List<(Call, Duration)> = [],
   receipts: List<inputs.Receipt> = [],  // Those that weren't to be ignored.
@@ -420,7 +440,19 @@ fn Onlooker.sender(self, number: Str) -> Sender? {
   @lineup.pool().numbers.first_where(sender => sender.number == number)
 }
 
+fn Onlooker.in_service(self) -> List<Sender> {
+  @lineup.pool().numbers.filter(sender => not @down.has(sender.number))
+}
+
+fn Onlooker.position(self, id: Str) -> Size {
+  @pending.find_where(message => message.id == id) else panic("the message is pending")
+}
+
+fn Onlooker.is_in_call(self, id: Str) -> Bool { @open.any((_, call) => call.id == id) }
+
 fn Onlooker.see(edit self, call: Call, elapsed: Duration) {
+  expect @pending.first_where(message => message.from == call.from)?.id == call.id
+
   @calls.push((call, elapsed))
   sender = @sender(call.from) else panic("a call is from a number in the pool")
   period = 1s * sender.per_seconds
@@ -440,11 +472,86 @@ fn Onlooker.see(edit self, call: Call, elapsed: Duration) {
   expect @open.put(call.from, call) is none
 }
 
+fn Onlooker.end_call(edit self, call: Call, answer: events.Answer) {
+  if answer is :accepted | :lost { @origins[call.id] = call.from }
+  at = @position(call.id)
+  if answer is :accepted {
+    @received[call.id].add(call.text)
+    @pending[at].failures.clear()
+  } else {
+    @pending[at].failures.push(answer)
+  }
+}
+
 fn Onlooker.answer(edit self, edit bench: Bench, number: Number, answer: events.Answer) {
   call = @open.swap_remove(number.digits) else return
-  if answer is :accepted { @received[call.id].add(call.text) }
-  if answer is :accepted | :lost { @origins[call.id] = call.from }
+  @end_call(call, answer)
   bench.answer(call.id, answer)
+}
+
+fn Onlooker.lose_number(edit self, number: Str) {
+  @heard_from.retain((_, from) => from != number)
+  for edit message in @pending {
+    if message.from == number { message.has_lost_number = true }
+  }
+}
+
+fn Onlooker.is_true_refusal(self, refused: Refused) -> Bool {
+  Submission { to, text, expires, .. } = @submitted[refused.id]
+  match refused.reason {
+    :too_late => refused.predicted_start is some(predicted) and predicted >= expires
+    :opted_out => @stopped.has(to)
+    :no_number_in_service => @in_service().is_empty()
+    :empty_text => text == Flaw.empty.text
+    :unknown_character => text == Flaw.unknown.text
+    :character_too_large => text == Flaw.too_large.text
+  }
+}
+
+fn Onlooker.is_true_obstacle(self, message: Pending, reason: events.Obstacle, now: Moment) -> Bool {
+  Submission { to, expires, .. } = @submitted[message.id]
+  has_started = not @received[message.id].is_empty()
+  match reason {
+    :expired => not has_started and now >= expires
+    :opted_out => not has_started and @stopped.has(to)
+    :rejected => message.failures.has(:rejected)
+    :carrier_unavailable => has_started and now >= expires and message.failures.size >= 5
+    :number_out_of_service =>
+      message.has_lost_number and (has_started or message.failures.has(:lost))
+  }
+}
+
+// Whether a message ought to have been given up by now. A number that was lost may come back.
+fn Onlooker.is_overdue(self, message: Pending, now: Moment) -> Bool {
+  not @is_in_call(message.id)
+    and events.Obstacle.all.any(
+      reason => reason != :number_out_of_service and @is_true_obstacle(message, reason, now)
+    )
+}
+
+// Checks that an event in the log tells the truth.
+fn Onlooker.read(edit self, event: Event, now: Moment) {
+  match event {
+    :queued(queued) => {
+      expect not @stopped.has(queued.to) and queued.predicted_start < queued.expires
+      @pending.push(Pending { id: queued.id, from: queued.from })
+    }
+    :refused(refused) => { expect @is_true_refusal(refused) }
+    :moved(moved) => {
+      message = @pending.remove(@position(moved.id))
+      expect message.has_lost_number and not @origins.has(moved.id)
+      @pending.push(Pending { id: moved.id, from: moved.from })
+    }
+    :sent(sent) => _ = @pending.remove(@position(sent.id))
+    :unsent(dropped) | :unconfirmed(dropped) => {
+      message = @pending.remove(@position(dropped.id))
+      expect @is_true_obstacle(message, dropped.reason, now)
+      expect message.failures.has(:lost) == (event is :unconfirmed(_))
+    }
+    else => {}
+  }
+
+  @log.push((event, now))
 }
 
 // What the log should say of a receipt.
@@ -471,10 +578,11 @@ fn Onlooker.receipt(edit self, edit bench: Bench, heard: inputs.Receipt) {
 
 // Kills the worker, and starts another on its log.
 fn Onlooker.restart(edit self, edit bench: Bench, lineup: Lineup) {
-  for _, call in @open { @origins[call.id] = call.from }
-  @open.clear()
+  for _, call in replace(edit @open, Map()) { @end_call(call, :lost) }
   @lineup = lineup
-  @heard_from.retain((_, from) => lineup.pool().numbers.any(sender => sender.number == from))
+  for number in Number.all {
+    if @sender(number.digits) is none { @lose_number(number.digits) }
+  }
 
   var known = State(lineup.pool())
   for (event, at) in @log { known.apply(json.decode<Event>(json.encode(event)), at) }
@@ -482,18 +590,25 @@ fn Onlooker.restart(edit self, edit bench: Bench, lineup: Lineup) {
   bench.dispatcher.resume(bench.now())
 }
 
+fn Onlooker.submit(edit self, edit bench: Bench, to: Person, text: Str, lasts: Duration) {
+  id = "m{@submitted.size}"
+  @submitted[id] = Submission { id, to: to.phone, text, expires: bench.now().wall + lasts }
+  @received[id] = ""
+  bench.handle(:message(@submitted[id]))
+}
+
 fn Onlooker.play(edit self, edit bench: Bench, step: Step) {
   match step {
-    :submit(person, parts, seconds) => {
-      id = "m{@submitted.size}"
-      expires = start + bench.elapsed + 1s * seconds
-      @submitted[id] = Submission { id, to: person.phone, text: "xyz"[..parts % 3 + 1], expires }
-      @received[id] = ""
-      bench.handle(:message(@submitted[id]))
-    }
+    :submit(person, parts, seconds) =>
+      @submit(edit bench, person, "xyz"[..parts % 3 + 1], 1s * seconds)
+    :submit_flawed(person, flaw) => @submit(edit bench, person, flaw.text, 1h)
     :wait(seconds) => bench.elapsed += 1s * (seconds % 16)
     :answer(number, answer) => @answer(edit bench, number, answer)
     :accept_all => for number in Number.all { @answer(edit bench, number, :accepted) }
+    :outage(rounds) => for _ in 0..rounds % 8 {
+      for number in Number.all { @play(edit bench, :answer(number, :deferred)) }
+      @play(edit bench, :wait(10))
+    }
     :stop(person) => {
       _ = @stopped.add(person.phone)
       bench.reply(person.phone, "STOP")
@@ -510,15 +625,18 @@ fn Onlooker.play(edit self, edit bench: Bench, step: Step) {
     }
     :service(number, in_service) => {
       _ = if in_service { @down.swap_remove(number.digits) } else { @down.add(number.digits) }
-      if not in_service { @heard_from.retain((_, from) => from != number.digits) }
+      if not in_service { @lose_number(number.digits) }
       bench.service(number.digits, in_service)
     }
     :crash => @restart(edit bench, @lineup)
     :restart(lineup) => @restart(edit bench, lineup)
   }
 
-  for call in bench.start_calls() { @see(call, bench.elapsed) }
-  for event in bench.dispatcher.take_events() { @log.push((event, bench.now().steady)) }
+  now = bench.now().wall
+  calls = bench.start_calls()
+  for event in bench.dispatcher.take_events() { @read(event, now) }
+  for call in calls { @see(call, bench.elapsed) }
+  expect not @pending.any(message => @is_overdue(message, now))
   expect bench.dispatcher.idle_time(bench.now()) > 0s  // Otherwise the worker would spin.
 }
 
@@ -547,7 +665,8 @@ test "whatever happens, the rules hold and each message gets one true outcome" (
     }
 
     expect onlooker.received[id].size == segments
-    expect (onlooker.received[id] == onlooker.submitted[id].text) == (event is :sent(_))
+    has_all_gone = segments > 0 and onlooker.received[id] == onlooker.submitted[id].text
+    expect has_all_gone == (event is :sent(_))
     ended.push(id)
   }
 
