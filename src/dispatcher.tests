@@ -206,6 +206,19 @@ test "a pause that the carrier asks for is kept, and counts in predictions" {
   expect bench.start_calls().is_empty()
 }
 
+test "a prediction allows for a lost call, which holds back those after it" {
+  var bench = Bench([3])
+  bench.submit("a", ann, "xyz")
+  bench.step(:lost)
+  _ = bench.news()
+  bench.submit("b", bob, lasts: 15s)
+  bench.submit("c", bob)
+  expect bench.news() == "b refused too_late; c on 1 at 20"
+
+  bench.drain()
+  expect bench.elapsed == 20s
+}
+
 // ## Replies
 
 test "an opt-out drops waiting messages and refuses new ones, but lets a started one finish" {
@@ -429,7 +442,11 @@ type Onlooker {
   received: Map<Text, Text> = Map(),  // What the carrier has accepted of each text.
   // Where a message came from, once the carrier may have some of it.
   origins: Map<Text, Text> = Map(),
-  pending: List<Pending> = [],  // In the order that they joined their queues.
+  pending: List<Pending> = [],     // In the order that they joined their queues.
+  homes: Map<Text, Text> = Map(),  // The number that each recipient was last given.
+  // The number of each call that ended, and when it counts from.
+  counted: List<(Text, Moment)> = [],
+  rests_until: Map<Text, Moment> = Map(),
   open: Map<Text, Call> = Map(),
   calls: List<(Call, Duration)> = [],
   receipts: List<inputs.Receipt> = [],  // Those that weren't to be ignored.
@@ -472,7 +489,8 @@ fn Onlooker.see(edit self, call: Call, elapsed: Duration) {
   expect @open.put(call.from, call) is none
 }
 
-fn Onlooker.end_call(edit self, call: Call, answer: events.Answer) {
+fn Onlooker.end_call(edit self, call: Call, answer: events.Answer, now: Moment) {
+  @counted.push((call.from, if answer is :lost { now + 10s } else { now }))
   if answer is :accepted | :lost { @origins[call.id] = call.from }
   at = @position(call.id)
   if answer is :accepted {
@@ -481,11 +499,16 @@ fn Onlooker.end_call(edit self, call: Call, answer: events.Answer) {
   } else {
     @pending[at].failures.push(answer)
   }
+
+  if answer is :deferred | :lost {
+    rest = [1s, 2s, 4s, 8s, 16s].get(@pending[at].failures.size - 1) else 30s
+    @rests_until[call.from] = now + rest
+  }
 }
 
 fn Onlooker.answer(edit self, edit bench: Bench, number: Number, answer: events.Answer) {
   call = @open.swap_remove(number.digits) else return
-  @end_call(call, answer)
+  @end_call(call, answer, bench.now().wall)
   bench.answer(call.id, answer)
 }
 
@@ -496,10 +519,50 @@ fn Onlooker.lose_number(edit self, number: Str) {
   }
 }
 
-fn Onlooker.is_true_refusal(self, refused: Refused) -> Bool {
+// When a number would make a call after `ahead` others, if it tried every second and each was
+// accepted at once.
+fn Onlooker.turn(self, sender: Sender, ahead: Int, now: Moment) -> Moment {
+  var counted = List<Moment>(), turn = max(now, @rests_until.get(sender.number) else now)
+  for (from, at) in @counted {
+    if from == sender.number { counted.push(max(at, counted.last() else at)) }
+  }
+
+  for _ in 0..=ahead {
+    while counted.count(at => turn - at < 1s * sender.per_seconds) >= sender.segments { turn += 1s }
+    counted.push(max(turn, counted.last() else turn))
+  }
+
+  turn
+}
+
+// The number that a message should be given now, and when it should be predicted to start.
+fn Onlooker.offer(self, to: Str, now: Moment) -> (Text, Moment)? {
+  var offers = List<(Text, (Moment, Int, Int))>()
+  for sender in @in_service() {
+    backlog = @pending
+      .filter(message => message.from == sender.number and not @is_overdue(message, now))
+      .sum(message => @submitted[message.id].text.size - @received[message.id].size)
+    turn = @turn(sender, backlog, now)
+    if @homes.get(to) == sender.number { return (sender.number, turn) }
+    offers.push((sender.number, (turn, backlog, @homes.count((_, home) => home == sender.number))))
+  }
+
+  (number, burden) = try offers.min_by(offer => offer.1)
+  (number, burden.0)
+}
+
+fn Onlooker.join(edit self, id: Str, from: Str, predicted_start: Moment, now: Moment) {
+  to = @submitted[id].to
+  expect @offer(to, now) == (copy from, predicted_start)
+  @homes[to] = from
+  @pending.push(Pending { id, from })
+}
+
+fn Onlooker.is_true_refusal(self, refused: Refused, now: Moment) -> Bool {
   Submission { to, text, expires, .. } = @submitted[refused.id]
   match refused.reason {
-    :too_late => refused.predicted_start is some(predicted) and predicted >= expires
+    :too_late =>
+      @offer(to, now) is some((_, turn)) and turn >= expires and refused.predicted_start == turn
     :opted_out => @stopped.has(to)
     :no_number_in_service => @in_service().is_empty()
     :empty_text => text == Flaw.empty.text
@@ -534,13 +597,13 @@ fn Onlooker.read(edit self, event: Event, now: Moment) {
   match event {
     :queued(queued) => {
       expect not @stopped.has(queued.to) and queued.predicted_start < queued.expires
-      @pending.push(Pending { id: queued.id, from: queued.from })
+      @join(queued.id, queued.from, queued.predicted_start, now)
     }
-    :refused(refused) => { expect @is_true_refusal(refused) }
+    :refused(refused) => { expect @is_true_refusal(refused, now) }
     :moved(moved) => {
       message = @pending.remove(@position(moved.id))
       expect message.has_lost_number and not @origins.has(moved.id)
-      @pending.push(Pending { id: moved.id, from: moved.from })
+      @join(moved.id, moved.from, moved.predicted_start, now)
     }
     :sent(sent) => _ = @pending.remove(@position(sent.id))
     :unsent(dropped) | :unconfirmed(dropped) => {
@@ -578,7 +641,7 @@ fn Onlooker.receipt(edit self, edit bench: Bench, heard: inputs.Receipt) {
 
 // Kills the worker, and starts another on its log.
 fn Onlooker.restart(edit self, edit bench: Bench, lineup: Lineup) {
-  for _, call in replace(edit @open, Map()) { @end_call(call, :lost) }
+  for _, call in replace(edit @open, Map()) { @end_call(call, :lost, bench.now().wall) }
   @lineup = lineup
   for number in Number.all {
     if @sender(number.digits) is none { @lose_number(number.digits) }
@@ -637,6 +700,17 @@ fn Onlooker.play(edit self, edit bench: Bench, step: Step) {
   for event in bench.dispatcher.take_events() { @read(event, now) }
   for call in calls { @see(call, bench.elapsed) }
   expect not @pending.any(message => @is_overdue(message, now))
+
+  // A number calls exactly when its turn comes, so the turns that predictions go by are real.
+  for sender in @in_service() {
+    is_turn = @turn(sender, 0, now) == now
+    if calls.any(call => call.from == sender.number) {
+      expect is_turn
+    } else if not @open.has(sender.number) {
+      expect not is_turn or not @pending.any(message => message.from == sender.number)
+    }
+  }
+
   expect bench.dispatcher.idle_time(bench.now()) > 0s  // Otherwise the worker would spin.
 }
 

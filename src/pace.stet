@@ -58,6 +58,11 @@ pub fn Window.wait_behind(self, ahead: Size, now: Moment, call_time: CallTime = 
   }
 
   // Calls are made one at a time, and each is counted when it ends.
+  first_turn = max(rest, call_time * slot)
+  if ahead < @rate.segments { return first_turn }
+
+  // None counts from before the last, which may be in the future if that call was lost.
+  held_back = (@recent.last() else now) - now - call_time
   round = max(@rate.period + call_time, call_time * @rate.segments)
-  max(rest, call_time * slot) + round * (ahead / @rate.segments)
+  max(first_turn, held_back) + round * (ahead / @rate.segments)
 }
