@@ -121,7 +121,11 @@ fn Dispatcher.review(edit self, id: Str, now: Now) {
   } else if rules.is_stranded(@known, message) {
     // While no number is in service, it waits where it is.
     from = rules.number_for(@known, message.to, now) else return
-    predicted_start = now.wall + rules.wait_to_start(@known.lines[from], now)
+    line = @known.lines[from]
+
+    // It may be rejoining its own line, if its recipient was moved while it was in a call.
+    ahead = line.backlog - if from == message.from { message.segments_left() } else { 0 }
+    predicted_start = now.wall + rules.wait_behind(line, ahead, now)
     @record(:moved(events.Moved { id, from, predicted_start }), now)
   }
 }
@@ -156,6 +160,7 @@ pub data Report {
 }
 
 pub fn Dispatcher.finish(edit self, report: Report, now: Now) {
+  @expire(now)  // The message may move, and get a new prediction.
   Report { id, answer, detail, took, retry_after } = report
   message = @known.messages[id]
   pause = match answer {
@@ -171,6 +176,7 @@ pub fn Dispatcher.finish(edit self, report: Report, now: Now) {
 
 // Picks up from an earlier run, which may have ended in mid-call or had another pool.
 pub fn Dispatcher.resume(edit self, now: Now) {
+  @expire(now)
   open = @known.messages.filter((_, message) => message.is_in_call).keys()
   for id in open {
     @finish(Report { id, answer: :lost, detail: "the worker was stopped" }, now)

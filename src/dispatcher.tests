@@ -79,7 +79,8 @@ fn brief(event: Event) -> Text? {
     :duplicate(duplicate) => "{duplicate.id} duplicate"
     :sending(sending) => "{sending.id}/{sending.part} from {sending.from}"
     :answered(_) | :service(_) | :bad_input(_) => none
-    :moved(moved) => "{moved.id} moved to {moved.from}"
+    :moved(moved) =>
+      "{moved.id} moved to {moved.from} at {(moved.predicted_start - start).seconds()}"
     :part_delivered(receipt) => "{receipt.id}/{receipt.part} arrived"
     :delivered(receipt) => "{receipt.id} delivered"
     :undelivered(receipt) => "{receipt.id} undelivered"
@@ -297,7 +298,7 @@ test "a queue moves off a number that goes out of service, and doesn't move back
   bench.service("1", false)
   bench.service("1", true)
   bench.submit("c", ann)
-  expect bench.news() == "a moved to 2; b moved to 2; c on 2 at 20"
+  expect bench.news() == "a moved to 2 at 0; b moved to 2 at 10; c on 2 at 20"
 }
 
 test "a recipient with nothing to hear during an outage keeps the number" {
@@ -315,7 +316,7 @@ test "a message that may have started isn't moved" {
   (answer, outcome) = each(
     (events.Answer.accepted, "a unsent number_out_of_service"),
     (events.Answer.lost, "a unconfirmed number_out_of_service"),
-    (events.Answer.deferred, "a moved to 2"),
+    (events.Answer.deferred, "a moved to 2 at 0"),
   )
   var bench = Bench([9, 9])
   bench.submit("a", ann, "xy")
@@ -341,6 +342,32 @@ test "with no number in service, queued messages wait and new ones are refused" 
   expect bench.service("7", true) fails NotInPool {}
 }
 
+test "a message that rejoins its own number isn't predicted to wait for itself" {
+  var bench = Bench([2, 2])
+  bench.submit("a", ann)
+  bench.submit("b", ann)
+  _ = bench.start_calls()
+  bench.service("1", false)  // This moves b, and Ann with it.
+  bench.service("2", false)
+  bench.answer("a", :deferred)
+  _ = bench.news()
+  bench.service("1", true)
+  expect bench.news() == "a moved to 1 at 1; b moved to 1 at 10"
+}
+
+test "what expired during a call doesn't count in the prediction for a move" {
+  var bench = Bench([1, 1])
+  bench.submit("a", ann, "xyz", lasts: 5s)
+  bench.submit("b", bob)
+  _ = bench.start_calls()
+  bench.answer("a", :deferred)
+  bench.service("2", false)
+  _ = bench.news()
+  bench.elapsed = 5s
+  bench.answer("b", :deferred)
+  expect bench.news() == "a unsent expired; b moved to 1 at 10"
+}
+
 // ## Restarts
 
 fn Bench.restart(edit self, limits: [Int]) {
@@ -364,8 +391,18 @@ test "a number that has left the pool file is out of service" {
   bench.submit("a", ann)
   bench.submit("b", bob)
   bench.restart([1])
-  expect bench.news() == "b moved to 1"
+  expect bench.news() == "b moved to 1 at 10"
   expect bench.service("2", true) fails NotInPool {}
+}
+
+test "what expired between runs doesn't count in the prediction for a move" {
+  var bench = Bench([1, 1])
+  bench.submit("a", ann)
+  bench.submit("b", bob)
+  bench.submit("c", ann, lasts: 15s)
+  bench.elapsed = 15s
+  bench.restart([1])
+  expect bench.news() == "c unsent expired; b moved to 1 at 25"
 }
 
 // ## The rules, over random stories
