@@ -34,7 +34,7 @@ pub fn pack(costs: [Size], single: Units, multipart: Units) -> List<Span>? {
 }
 
 // Whether the span fits in `room`, and the character after it wouldn't.
-pub spec fn is_full(costs: [Size], span: Span, room: Int) -> Bool {
+pub spec fn is_full(costs: [Int], span: Span, room: Int) -> Bool {
   span.start < span.end <= costs.size
     and costs[span.start..span.end].sum() <= room
     and (span.end == costs.size or costs[span.start..span.end].sum() + costs[span.end] > room)
