@@ -22,6 +22,27 @@ pub type State {
   pub readonly opted_out: Set<Text> = Set(),
   next_ticket: Int = 0,
 }
+  // Each message is in its number's queue, under its ticket, and the queues hold nothing else.
+  claim every _, line in @lines { line.queue.is_valid() }
+  claim every id, message in @messages { message.ticket < @next_ticket and @deliveries.has(id) }
+  claim every id, message in @messages {
+    @lines.get(message.from) is some(line) and line.queue.get(message.ticket) == id
+  }
+  claim every number, line in @lines {
+    every entry in line.queue.entries() {
+      @messages.get(entry.value) is some(message)
+        and message.from == number
+        and message.ticket == entry.key
+    }
+  }
+  // Only the first in a queue can be in a call, so a number has one call open at most.
+  claim every id, message in @messages {
+    every other_id, other in @messages {
+      if message.is_in_call and other.from == message.from and other_id != id {
+        message.ticket < other.ticket and not other.is_in_call
+      }
+    }
+  }
 
 // A sending number, and its queue.
 pub data Line {
@@ -127,6 +148,8 @@ fn State.move_message(edit self, moved: events.Moved) {
 
 // Puts the message at the back of its line, which becomes its recipient's home.
 fn State.enqueue(edit self, id: Str, take message: Message) {
+  proved require @deliveries.has(id) and not @messages.has(id) and not message.is_in_call
+
   message.ticket = @next_ticket
   @next_ticket += 1
 
@@ -143,8 +166,8 @@ fn State.enqueue(edit self, id: Str, take message: Message) {
 }
 
 fn State.dequeue(edit self, id: Str) -> Message {
+  if @messages.get(id)?.is_in_call == true { fail Misfit {} }
   message = @messages.swap_remove(id) else fail Misfit {}
-  if message.is_in_call { fail Misfit {} }
 
   edit line = @lines[message.from]
   line.backlog -= message.segments_left()
@@ -158,7 +181,8 @@ fn State.dequeue(edit self, id: Str) -> Message {
 fn State.begin_call(edit self, sending: events.Sending) {
   edit message = @messages.get(sending.id) else fail Misfit {}
   is_next = sending.part == message.segments_sent + 1 and message.segments_left() > 0
-  if message.is_in_call or not is_next { fail Misfit {} }
+  is_first = @lines.get(sending.from)?.queue.first()?.value == sending.id
+  if message.is_in_call or not is_next or not is_first { fail Misfit {} }
 
   message.is_in_call = true
   @deliveries[sending.id].parts_offered = sending.part
