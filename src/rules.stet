@@ -96,6 +96,31 @@ pub data Call {
 
 pub Call is Json
 
+// Whether this message's next segment is to go now. It's written apart from the functions above, so
+// that a slip in one of them can't hide.
+pub spec fn is_due(known: State, message: Message, now: Now) -> Bool {
+  is_first = every _, other in known.messages {
+    other.from != message.from or message.ticket <= other.ticket
+  }
+
+  is_number_ready = known.lines.get(message.from) is some(line)
+    and line.is_in_service
+    and line.window.is_under_limit(now.steady)
+    and (line.paused_until else now.steady) <= now.steady
+  is_wanted = if message.segments_sent == 0 {
+    now.wall < message.expires and not known.opted_out.has(message.to)
+  } else {
+    now.wall < message.expires or message.failures < 5
+  }
+
+  is_first
+    and is_number_ready
+    and is_wanted
+    and known.homes.get(message.to) == message.from
+    and not message.is_in_call
+    and not message.is_rejected
+}
+
 // The segment that a number may send now, if any. Every call to the carrier comes from here.
 pub fn next_call(known: State, number: Str, now: Now) -> Call? {
   // The number is in service and under its limit, and is the one that the recipient hears from.
@@ -113,6 +138,8 @@ pub fn next_call(known: State, number: Str, now: Now) -> Call? {
       and not queued.is_in_call
       and call.to == queued.to
       and call.expires == queued.expires
+      and call.encoding == queued.encoding
+      and call.parts == queued.segments.size
       and call.part == queued.segments_sent + 1
       and queued.segments.get(call.part - 1) == call.text
   }
@@ -121,6 +148,15 @@ pub fn next_call(known: State, number: Str, now: Now) -> Call? {
   claim if result is some(call) and call.part == 1 {
     now.wall < call.expires and not known.opted_out.has(call.to)
   }
+
+  // A message is chosen exactly when it's due, so none is passed over, and none jumps its queue.
+  claim every id, queued in known.messages {
+    (result is some(call) and call.id == id)
+      == (queued.from == number and is_due(known, queued, now))
+  }
+
+  // The number has no other call open.
+  claim if result is not none { not known.is_calling(number) }
 
   line = try known.lines.get(number)
   if line.paused_until is some(resumes) and now.steady < resumes { return none }

@@ -109,11 +109,69 @@ pub fn State.queued_for(self, recipient: Str) -> List<Text> {
   @waiting.get(recipient)?.values() else []
 }
 
+pub spec fn State.is_calling(self, number: Str) -> Bool {
+  any _, message in @messages { message.from == number and message.is_in_call }
+}
+
+spec fn State.is_last(self, id: Str, number: Str) -> Bool {
+  @messages.get(id) is some(message)
+    and message.from == number
+    and every other_id, other in @messages { other_id == id or other.ticket < message.ticket }
+}
+
+spec fn Message.has_contents_of(self, other: Message) -> Bool {
+  @to == other.to
+    and @expires == other.expires
+    and @encoding == other.encoding
+    and @segments == other.segments
+}
+
+spec fn is_outcome(event: Event, id: Str) -> Bool {
+  match event {
+    :sent(sent) => sent.id == id
+    :unsent(dropped) | :unconfirmed(dropped) => dropped.id == id
+    else => false
+  }
+}
+
 // `at` is a time on the clock that the rate limits follow.
 pub fn State.apply(edit self, event: Event, at: Moment) {
   // An opt-out takes effect, and nothing undoes it.
   claim if event is :opted_out(reply) { @opted_out.has(reply.from) }
   claim every recipient in old @opted_out { @opted_out.has(recipient) }
+
+  // A message joins the back of its queue, as the event describes it. No id is queued twice.
+  claim if succeeds and event is :queued(queued) {
+    not (old @deliveries).has(queued.id)
+      and @is_last(queued.id, queued.from)
+      and @messages.get(queued.id) is some(message)
+      and message.to == queued.to
+      and message.expires == queued.expires
+      and message.encoding == queued.encoding
+      and message.segments == queued.segments
+      and message.segments_sent == 0
+  }
+
+  claim if succeeds and event is :moved(moved) { @is_last(moved.id, moved.from) }
+  claim every id, _ in old @deliveries { @deliveries.has(id) }
+
+  // It stays until its outcome, and keeps its place unless it's moved. It goes on to its next
+  // segment when the carrier accepts one, and only then.
+  claim if succeeds {
+    every id, was in old @messages {
+      if @messages.get(id) is some(message) {
+        is_accepted =
+          event is :answered(answered) and answered.id == id and answered.answer is :accepted
+        is_moved = event is :moved(moved) and moved.id == id
+        not is_outcome(event, id)
+          and message.has_contents_of(was)
+          and message.segments_sent == was.segments_sent + (if is_accepted { 1 } else { 0 })
+          and (is_moved or (message.from == was.from and message.ticket == was.ticket))
+      } else {
+        is_outcome(event, id)
+      }
+    }
+  }
 
   match event {
     :queued(queued) => @add_message(queued)
