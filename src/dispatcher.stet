@@ -16,7 +16,10 @@ pub fn Dispatcher.new(take letters: Alphabet, take known: State) -> Dispatcher {
 // Returns the events since the last call, for the log.
 pub fn Dispatcher.take_events(edit self) -> List<Event> { replace(edit @unsaved, []) }
 
+// Every event goes through here, so any new source of them has to prove the rules too.
 fn Dispatcher.record(edit self, take event: Event, now: Now) {
+  proved require rules.permits(@known, event, now)
+
   @known.apply(event, now.steady) catch _ { panic("the dispatcher's own events fit its state") }
   @unsaved.push(event)
 }
@@ -141,10 +144,23 @@ fn Dispatcher.expire(edit self, now: Now) {
 
 // Returns the calls that are due. Save the events before making them, and `finish` each one.
 pub fn Dispatcher.start_calls(edit self, now: Now) -> List<Call> {
+  // Each call is on record as open, so it will be counted. No two are from one number.
+  claim every call in result { @known.has_call(call.id, call.from) }
+  claim every j in 0..result.size {
+    every i in 0..j { result[i].from != result[j].from }
+  }
+
   @expire(now)
-  calls = @known.lines.filter_map((number, _) => rules.next_call(@known, number, now))
-  for call in calls {
+  var calls = List<Call>()
+  for number in @known.lines.keys() {
+    invariant every call in calls { @known.has_call(call.id, call.from) }
+    invariant every j in 0..calls.size {
+      every i in 0..j { calls[i].from != calls[j].from }
+    }
+
+    call = rules.next_call(@known, number, now) else continue
     @record(:sending(events.Sending { id: call.id, part: call.part, from: call.from }), now)
+    calls.push(call)
   }
 
   calls

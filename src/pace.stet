@@ -32,6 +32,11 @@ pub fn Window.count(edit self, at: Moment) {
   @history = proof_only(@history + [counted])
 }
 
+// Whether this is `before` with one more segment, which counts from `at` or later.
+pub spec fn Window.has_one_more(self, before: Window, at: Moment) -> Bool {
+  @rate == before.rate and @history == before.history + [max(at, before.history.last() else at)]
+}
+
 // Whether all but the last `rate.segments - 1` segments are at least a period old.
 pub spec fn Window.is_under_limit(self, now: Moment) -> Bool {
   every i in 0..@history.size - @rate.segments + 1 { @history[i] + @rate.period <= now }

@@ -1,6 +1,6 @@
 // The worker's decisions. Each one only reads the state.
 import json { Json }
-import ./events { Obstacle }
+import ./events { Event, Obstacle }
 import ./state { Line, Message, State }
 
 const max_backoff = 30s
@@ -180,6 +180,18 @@ pub fn next_call(known: State, number: Str, now: Now) -> Call? {
     encoding,
     text,
     expires,
+  }
+}
+
+// Whether the rules let this event happen now.
+pub spec fn permits(known: State, event: Event, now: Now) -> Bool {
+  match event {
+    // With no call open, the window that `is_due` goes by has every call that the number has made.
+    :sending(sending) => known.messages.get(sending.id) is some(message)
+      and message.from == sending.from
+      and is_due(known, message, now)
+      and not known.is_calling(sending.from)
+    else => true
   }
 }
 

@@ -22,6 +22,8 @@ pub type State {
   pub readonly opted_out: Set<Text> = Set(),
   next_ticket: Int = 0,
 }
+  // A number that isn't in the pool has no limit to go by, and is never in service.
+  claim every _, line in @lines { line.is_in_pool or not line.is_in_service }
   // Each message is in its number's queue, under its ticket, and the queues hold nothing else.
   claim every _, line in @lines { line.queue.is_valid() }
   claim every id, message in @messages { message.ticket < @next_ticket and @deliveries.has(id) }
@@ -97,6 +99,15 @@ pub data Delivery {
 pub data Misfit {}
 
 pub fn State.new(senders: Pool) -> State {
+  // Each number has the limit that the pool file gives it.
+  claim every number, line in result.lines {
+    any sender in senders.numbers {
+      sender.number == number
+        and line.window.rate.segments == sender.segments
+        and line.window.rate.period == 1s * sender.per_seconds
+    }
+  }
+
   State {
     lines: Map.of(
       senders.numbers,
@@ -107,6 +118,10 @@ pub fn State.new(senders: Pool) -> State {
 
 pub fn State.queued_for(self, recipient: Str) -> List<Text> {
   @waiting.get(recipient)?.values() else []
+}
+
+pub spec fn State.has_call(self, id: Str, number: Str) -> Bool {
+  @messages.get(id) is some(message) and message.from == number and message.is_in_call
 }
 
 pub spec fn State.is_calling(self, number: Str) -> Bool {
@@ -171,6 +186,35 @@ pub fn State.apply(edit self, event: Event, at: Moment) {
         is_outcome(event, id)
       }
     }
+  }
+
+  // A call is open on its number from its `sending` until its answer.
+  claim if succeeds and event is :sending(sending) { @has_call(sending.id, sending.from) }
+  claim if succeeds {
+    every id, message in @messages {
+      message.is_in_call == match event {
+        :sending(sending) if sending.id == id => true
+        :answered(answered) if answered.id == id => false
+        else => (old @messages).get(id) is some(was) and was.is_in_call
+      }
+    }
+  }
+
+  // Whatever that answer is, it's then counted once, on that number. Nothing else touches a window.
+  claim if succeeds {
+    every number, was in old @lines {
+      @lines.get(number) is some(line)
+        and if event is :answered(answered) and (old self).has_call(answered.id, number) {
+          line.window.has_one_more(was.window, if answered.answer is :lost { at + 10s } else { at })
+        } else {
+          identical(line.window, was.window)
+        }
+    }
+  }
+
+  // No event changes the pool.
+  claim every number, line in @lines {
+    line.is_in_pool == ((old @lines).get(number) is some(was) and was.is_in_pool)
   }
 
   match event {
