@@ -19,6 +19,14 @@ pub fn Dispatcher.take_events(edit self) -> List<Event> { replace(edit @unsaved,
 // Every event goes through here, so any new source of them has to prove the rules too.
 fn Dispatcher.record(edit self, take event: Event, now: Now) {
   proved require rules.permits(@known, event, now)
+  claim @unsaved == old @unsaved + [old event]
+
+  // A recipient keeps their number for as long as it's in service.
+  claim every recipient, home in (old @known).homes {
+    if @known.lines.get(home) is some(line) and line.is_in_service {
+      @known.homes.get(recipient) == home
+    }
+  }
 
   @known.apply(event, now.steady) catch _ { panic("the dispatcher's own events fit its state") }
   @unsaved.push(event)
@@ -86,6 +94,14 @@ fn Dispatcher.meaning_of(self, heard: inputs.Receipt) -> Event {
 
 // Decides whether a message is queued, and where.
 fn Dispatcher.admission(self, submission: Submission, now: Now) -> Event {
+  // What's queued is what was submitted.
+  claim if result is :queued(queued) {
+    queued.id == submission.id
+      and queued.to == submission.to
+      and queued.expires == submission.expires
+      and queued.segments.join("") == submission.text
+  }
+
   Submission { id, to, text, expires } = submission
   if @known.deliveries.has(id) { return :duplicate(events.Duplicate { id }) }
   if @known.opted_out.has(to) { return :refused(Refused { id, reason: :opted_out }) }
@@ -150,9 +166,26 @@ pub fn Dispatcher.start_calls(edit self, now: Now) -> List<Call> {
     every i in 0..j { result[i].from != result[j].from }
   }
 
+  // Each is its message's next segment, and comes from the number that its recipient hears from.
+  claim every call in result {
+    rules.is_next_segment(@known, call) and @known.homes.get(call.to) == call.from
+  }
+
+  // Nothing that's due is left waiting.
+  claim every _, message in @known.messages { not rules.is_due(@known, message, now) }
+
   @expire(now)
+  numbers = @known.lines.keys()
   var calls = List<Call>()
-  for number in @known.lines.keys() {
+  for done, number in numbers {
+    invariant every call in calls {
+      rules.is_next_segment(@known, call) and @known.homes.get(call.to) == call.from
+    }
+
+    invariant every _, message in @known.messages {
+      if rules.is_due(@known, message, now) { numbers[done..].has(message.from) }
+    }
+
     invariant every call in calls { @known.has_call(call.id, call.from) }
     invariant every j in 0..calls.size {
       every i in 0..j { calls[i].from != calls[j].from }

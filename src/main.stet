@@ -6,9 +6,15 @@ import settings
 import system
 import ./alphabet { Alphabet }
 import ./carrier
+import ./dispatcher
 import ./outcome_log
 import ./pool { Pool }
+import ./state
 import ./worker
+
+// The rules are proved where an event is recorded, so there must be no way around that.
+claim never uses state.State.apply except [dispatcher.Dispatcher.record, outcome_log.replay]
+claim never uses network except [carrier.Carrier.send, carrier.from_settings]
 
 // Splits texts into segments, and paces them through a pool of sending numbers.
 type Command =

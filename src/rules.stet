@@ -121,6 +121,16 @@ pub spec fn is_due(known: State, message: Message, now: Now) -> Bool {
     and not message.is_rejected
 }
 
+pub spec fn is_next_segment(known: State, call: Call) -> Bool {
+  known.messages.get(call.id) is some(queued)
+    and call.to == queued.to
+    and call.expires == queued.expires
+    and call.encoding == queued.encoding
+    and call.parts == queued.segments.size
+    and call.part == queued.segments_sent + 1
+    and queued.segments.get(call.part - 1) == call.text
+}
+
 // The segment that a number may send now, if any. Every call to the carrier comes from here.
 pub fn next_call(known: State, number: Str, now: Now) -> Call? {
   // The number is in service and under its limit, and is the one that the recipient hears from.
@@ -133,16 +143,7 @@ pub fn next_call(known: State, number: Str, now: Now) -> Call? {
   }
 
   // It's the next segment of a queued message, for that message's recipient.
-  claim if result is some(call) {
-    known.messages.get(call.id) is some(queued)
-      and not queued.is_in_call
-      and call.to == queued.to
-      and call.expires == queued.expires
-      and call.encoding == queued.encoding
-      and call.parts == queued.segments.size
-      and call.part == queued.segments_sent + 1
-      and queued.segments.get(call.part - 1) == call.text
-  }
+  claim if result is some(call) { is_next_segment(known, call) }
 
   // No message starts after its expiry or an opt-out.
   claim if result is some(call) and call.part == 1 {
@@ -191,6 +192,11 @@ pub spec fn permits(known: State, event: Event, now: Now) -> Bool {
       and message.from == sending.from
       and is_due(known, message, now)
       and not known.is_calling(sending.from)
+    :queued(queued) => number_for(known, queued.to, now) == queued.from
+    :moved(moved) => known.messages.get(moved.id) is some(message)
+      and number_for(known, message.to, now) == moved.from
+      and message.segments_sent == 0
+      and not message.is_in_doubt
     else => true
   }
 }

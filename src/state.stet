@@ -1,4 +1,6 @@
 // All that the worker knows. Only `apply` changes it, so replaying the log rebuilds it.
+part state_changes
+
 import sorted { SortedMap, SortedSet }
 import ./events { Event }
 import ./pace { Window }
@@ -128,94 +130,15 @@ pub spec fn State.is_calling(self, number: Str) -> Bool {
   any _, message in @messages { message.from == number and message.is_in_call }
 }
 
-spec fn State.is_last(self, id: Str, number: Str) -> Bool {
-  @messages.get(id) is some(message)
-    and message.from == number
-    and every other_id, other in @messages { other_id == id or other.ticket < message.ticket }
-}
-
-spec fn Message.has_contents_of(self, other: Message) -> Bool {
-  @to == other.to
-    and @expires == other.expires
-    and @encoding == other.encoding
-    and @segments == other.segments
-}
-
-spec fn is_outcome(event: Event, id: Str) -> Bool {
-  match event {
-    :sent(sent) => sent.id == id
-    :unsent(dropped) | :unconfirmed(dropped) => dropped.id == id
-    else => false
-  }
-}
-
 // `at` is a time on the clock that the rate limits follow.
 pub fn State.apply(edit self, event: Event, at: Moment) {
   // An opt-out takes effect, and nothing undoes it.
   claim if event is :opted_out(reply) { @opted_out.has(reply.from) }
   claim every recipient in old @opted_out { @opted_out.has(recipient) }
 
-  // A message joins the back of its queue, as the event describes it. No id is queued twice.
-  claim if succeeds and event is :queued(queued) {
-    not (old @deliveries).has(queued.id)
-      and @is_last(queued.id, queued.from)
-      and @messages.get(queued.id) is some(message)
-      and message.to == queued.to
-      and message.expires == queued.expires
-      and message.encoding == queued.encoding
-      and message.segments == queued.segments
-      and message.segments_sent == 0
-  }
-
-  claim if succeeds and event is :moved(moved) { @is_last(moved.id, moved.from) }
-  claim every id, _ in old @deliveries { @deliveries.has(id) }
-
-  // It stays until its outcome, and keeps its place unless it's moved. It goes on to its next
-  // segment when the carrier accepts one, and only then.
-  claim if succeeds {
-    every id, was in old @messages {
-      if @messages.get(id) is some(message) {
-        is_accepted =
-          event is :answered(answered) and answered.id == id and answered.answer is :accepted
-        is_moved = event is :moved(moved) and moved.id == id
-        not is_outcome(event, id)
-          and message.has_contents_of(was)
-          and message.segments_sent == was.segments_sent + (if is_accepted { 1 } else { 0 })
-          and (is_moved or (message.from == was.from and message.ticket == was.ticket))
-      } else {
-        is_outcome(event, id)
-      }
-    }
-  }
-
-  // A call is open on its number from its `sending` until its answer.
-  claim if succeeds and event is :sending(sending) { @has_call(sending.id, sending.from) }
-  claim if succeeds {
-    every id, message in @messages {
-      message.is_in_call == match event {
-        :sending(sending) if sending.id == id => true
-        :answered(answered) if answered.id == id => false
-        else => (old @messages).get(id) is some(was) and was.is_in_call
-      }
-    }
-  }
-
-  // Whatever that answer is, it's then counted once, on that number. Nothing else touches a window.
-  claim if succeeds {
-    every number, was in old @lines {
-      @lines.get(number) is some(line)
-        and if event is :answered(answered) and (old self).has_call(answered.id, number) {
-          line.window.has_one_more(was.window, if answered.answer is :lost { at + 10s } else { at })
-        } else {
-          identical(line.window, was.window)
-        }
-    }
-  }
-
-  // No event changes the pool.
-  claim every number, line in @lines {
-    line.is_in_pool == ((old @lines).get(number) is some(was) and was.is_in_pool)
-  }
+  // src/state_changes.stet spells these out.
+  claim if succeeds { follows(old self, event, self) }
+  claim if succeeds and event is :answered(answered) { counts_call(old self, answered, at, self) }
 
   match event {
     :queued(queued) => @add_message(queued)
@@ -235,6 +158,8 @@ pub fn State.apply(edit self, event: Event, at: Moment) {
 }
 
 fn State.add_message(edit self, queued: events.Queued) {
+  claim if succeeds { follows(old self, :queued(queued), self) }
+
   if @deliveries.has(queued.id) { fail Misfit {} }
 
   events.Queued { id, to, from, expires, encoding, segments, .. } = queued
@@ -243,6 +168,8 @@ fn State.add_message(edit self, queued: events.Queued) {
 }
 
 fn State.move_message(edit self, moved: events.Moved) {
+  claim if succeeds { follows(old self, :moved(moved), self) }
+
   message = @dequeue(moved.id)
   if message.segments_sent > 0 { fail Misfit {} }
   @enqueue(moved.id, Message { ..message, from: moved.from, failures: 0 })
@@ -281,6 +208,8 @@ fn State.dequeue(edit self, id: Str) -> Message {
 }
 
 fn State.begin_call(edit self, sending: events.Sending) {
+  claim if succeeds { follows(old self, :sending(sending), self) }
+
   edit message = @messages.get(sending.id) else fail Misfit {}
   is_next = sending.part == message.segments_sent + 1 and message.segments_left() > 0
   is_first = @lines.get(sending.from)?.queue.first()?.value == sending.id
@@ -292,6 +221,9 @@ fn State.begin_call(edit self, sending: events.Sending) {
 }
 
 fn State.end_call(edit self, answered: events.Answered, at: Moment) {
+  claim if succeeds { follows(old self, :answered(answered), self) }
+  claim if succeeds { counts_call(old self, answered, at, self) }
+
   edit message = @messages.get(answered.id) else fail Misfit {}
   if not message.is_in_call { fail Misfit {} }
   message.is_in_call = false
