@@ -48,3 +48,17 @@ test "a prediction allows for the time that calls take" {
     ended.push(now)
   }
 }
+
+test "a prediction allows for a count that lies in the future, as a lost call's does" {
+  rate = Rate { segments: each(1..5), period: 20s }
+  call_time = each(0s, 1s)
+  var window = Window(rate)
+  window.count(start + 10s)
+
+  // The calls that fit beside that one count from its time too, so they all make room at once.
+  // The estimate leaves out that the calls which then fill that room wait for one another.
+  ahead = rate.segments
+  expected = if ahead == 1 { 50s + call_time } else { 30s }
+  expect window.wait_behind(ahead - 1, start, call_time) == 30s
+  expect window.wait_behind(ahead, start, call_time) == expected
+}

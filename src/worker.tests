@@ -122,6 +122,8 @@ test "predictions learn how slow the carrier is" {
 
 test "each of the carrier's failures is told apart" {
   failures: List<(scenarios.PeerResponse, Text)> = [
+    (:status(400), "rejected unsent (rejected)"),
+    (:status(413), "rejected unsent (rejected)"),
     (:status(422), "rejected unsent (rejected)"),
     (:status(401), "deferred unsent (expired)"),
     (:status(429), "deferred unsent (expired)"),
@@ -129,11 +131,34 @@ test "each of the carrier's failures is told apart" {
     (:status(500), "lost unconfirmed (expired)"),
     (:stall, "lost unconfirmed (expired)"),
   ]
-  (failure, ending) = failures[each(0..6)]
+  (failure, ending) = failures[each(0..8)]
   with_carrier(() => {
     set_peer("carrier", failure)
     expect run_command(command, input: message("a", ann, lasts: 5s)).exit_code == 0
     expect story("a") == "queued sending {ending}"
+  })
+}
+
+test "a number rests for as long as the carrier's Retry-After says" {
+  with_carrier(() => {
+    set_peer_behavior("carrier", Behavior {
+      response: :status(429),
+      headers: [("retry-after", "60")],
+    })
+
+    process = start_command(command, piped_input: message("a", ann))
+    wait(1s)
+    set_peer("carrier", :ok)
+    wait(58s)
+    expect story("a") == "queued sending deferred"
+    expect process.wait_for_exit(2s) == 0 and taken() == "a/1 from 1"
+  })
+}
+
+test "a message that has started is finished after its expiry" {
+  with_carrier(() => {
+    expect run_command(command, input: message("a", ann, "x".repeat(161), lasts: 5s)).exit_code == 0
+    expect story("a") == "queued sending accepted sending accepted sent"
   })
 }
 
@@ -197,6 +222,19 @@ test "an opt-out that's waiting behind other input is heard before anything is s
   })
 }
 
+test "between runs the pace goes by the log's times, even if the clock was set back" {
+  (setback, left) = each((0s, 4s), (30m, 10s))
+  with_carrier(() => {
+    expect run_command(command, input: message("a", ann)).exit_code == 0
+    wait(6s)
+    move_clock(-setback)
+    process = start_command(command, piped_input: message("b", ann))
+    wait(left - 1s)
+    expect story("b") == "queued"
+    expect process.wait_for_exit(2s) == 0 and taken() == "a/1 from 1; b/1 from 1"
+  })
+}
+
 test "a second worker can't use the same log" {
   with_carrier(() => {
     first = start_command(command)
@@ -215,7 +253,7 @@ test "a disk that's slow doesn't make a message start late" {
     process = start_command(command)
     wait(1s)
     set_disk_fault(:slow(3s))
-    process.type_text(message("a", ann, lasts: 2s))
+    process.type_text(message("a", ann, lasts: each(2s, 3s)))
     process.close_input()
     expect process.wait_for_exit(1m) == 0 and taken() == ""
     expect story("a") == "queued sending deferred unsent (expired)"
