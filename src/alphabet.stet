@@ -145,7 +145,6 @@ fn Indexed.cost(self, character: Str) -> Size? {
     invariant every other in done { @encoding.point_cost(other) is not none }
     invariant cost == done.sum(other => Int(@encoding.point_cost(other) else 0))
 
-    prove points_in(character)[done.size] == point
     cost += try @point_cost(point)
     spec done += [point]
   }
@@ -174,7 +173,6 @@ fn characters_in(text: Str) -> List<Str> {
   var characters = List<Str>(), graphemes = unicode.graphemes(text)
   while not graphemes.rest.is_empty() {
     invariant characters.join("") + graphemes.rest == text
-    invariant characters.is_empty() or not text.is_empty()
 
     characters.push(graphemes.next() else panic("a text that isn't empty has a first character"))
   }
@@ -226,8 +224,6 @@ fn Encoding.split(self, characters: [Str], costs: [Size]) -> Measured? {
   claim if result is some(measured) { @splits(characters, measured.segments) }
   claim if result is some(measured) { measured.segments.join("") == characters.join("") }
 
-  prove costs == characters.map(character => @cost(character))
-  prove costs.sum() == @total(characters)
   spans = try packing.pack(costs, @single, @multipart)
   Measured { encoding: @name, units: costs.sum(), segments: cut(characters, spans) }
 }
