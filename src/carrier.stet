@@ -20,7 +20,7 @@ pub fn from_settings() -> Carrier {
 // Makes one attempt. Retries are the dispatcher's job, as each has to obey the rules afresh.
 pub fn Carrier.send(self, call: Call) -> Report {
   claim web.Client.send.calls.size <= 1
-  claim before web.Client.send(_, _, _) { is_too_late(_) returned false }
+  claim before web.Client.send(_, _, _) { is_too_late(call) returned false }
 
   // The log has been synced since this call was chosen, and a disk can be slow.
   if is_too_late(call) {
@@ -49,7 +49,15 @@ pub fn Carrier.send(self, call: Call) -> Report {
   }
 }
 
-fn is_too_late(call: Call) -> Bool { call.part == 1 and Clock.now() >= call.expires }
+fn is_too_late(call: Call) -> Bool {
+  claim if call.part == 1 {
+    last Clock.now returned now and result == (now >= call.expires)
+  } else {
+    not result
+  }
+
+  call.part == 1 and Clock.now() >= call.expires
+}
 
 fn answer_in(sent: web.SendResult) -> Answer {
   match sent.status() {
