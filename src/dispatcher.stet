@@ -155,12 +155,23 @@ fn Dispatcher.review_all(edit self, now: Now) {
 }
 
 fn Dispatcher.expire(edit self, now: Now) {
-  while @known.expiries.first() is some((expires, id)) and expires <= now.wall { @review(id, now) }
+  claim keeps_calls(old @known, @known)
+
+  while @known.expiries.first() is some((expires, id)) and expires <= now.wall {
+    invariant keeps_calls(old @known, @known)
+
+    @review(id, now)
+  }
+}
+
+spec fn keeps_calls(was: State, now: State) -> Bool {
+  every id, message in was.messages { not message.is_in_call or now.has_call(id, message.from) }
 }
 
 // Returns the calls that are due. Save the events before making them, and `finish` each one.
 pub fn Dispatcher.start_calls(edit self, now: Now) -> List<Call> {
-  // Each call is on record as open, so it will be counted. No two are from one number.
+  // Each call is newly on record as open, so it will be counted. It's its number's only one.
+  claim every call in result { not (old @known).is_calling(call.from) }
   claim every call in result { @known.has_call(call.id, call.from) }
   claim every j in 0..result.size {
     every i in 0..j { result[i].from != result[j].from }
@@ -178,6 +189,7 @@ pub fn Dispatcher.start_calls(edit self, now: Now) -> List<Call> {
   numbers = @known.lines.keys()
   var calls = List<Call>()
   for done, number in numbers {
+    invariant keeps_calls(old @known, @known)
     invariant every call in calls {
       rules.is_next_segment(@known, call) and @known.homes.get(call.to) == call.from
     }
