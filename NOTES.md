@@ -11,6 +11,8 @@
 - **What is a character?** What a person sees as one, so a flag or a letter with its accents stays
   in one segment.
 - **How is the carrier reached?** The spec names no protocol. README.md gives the one chosen here.
+- **Is a number the same one if the pool file adds or drops its +?** Between runs it's taken for a new
+  number, with a fresh limit and no recipients, so keep its spelling.
 
 ## Rules that must always hold
 1. No number sends more segments than its limit allows, in any stretch of time.
@@ -32,11 +34,12 @@
   its country code.
 - The least burdened number is the one that could start a message soonest. Ties go to fewer queued
   segments, then fewer recipients, then the pool's order.
-- A prediction counts the queue, the limit, any pause and how long recent calls took. It's an
-  estimate, so a queued message can still expire.
+- A prediction counts the queue, less what has expired, the limit, any pause and how long recent calls
+  took. It's an estimate, so a queued message can still expire.
 - An id that was queued can never be used again. One that was refused can.
 - Every call counts against the limit from when it ends, even one that failed. One whose answer was
-  lost counts from 10 s later. A number has one call open at a time, and may use its limit in a burst.
+  lost counts from 10 s later, and those after it count from no sooner than that. A number has one call
+  open at a time, and may use its limit in a burst.
 - After a failed call a number rests for 1 s, doubling up to 30 s, or for the carrier's Retry-After if
   that's longer. Its whole queue waits.
 - A started message is given up once it has expired and a segment has failed five times in a row.
@@ -44,6 +47,7 @@
   other queues, and those recipients don't move back. A message that may have started is given up.
 - A number stays out of service across restarts. With none in service, new messages are refused and
   queued ones wait, for the next run if the input has ended.
+- A limit that's changed between runs also counts the calls that were made before.
 - The first receipt for a segment stands. `delivered` can come before `sent`, or after `unconfirmed`.
 - Setting the clock during a run moves expiries, but not the pace. Between runs, the pace goes by the
   times in the log.

@@ -63,21 +63,46 @@ The log is never trimmed, and each start reads and copies it. A million messages
 then opted out took 10 s, 900 MB of memory and 500 MB of log, and the next start took 6 s.
 
 ## What's proved, and what isn't
-Proved, for every input:
-- Given each character's cost, the cuts fall between characters and leave none out. Every segment
-  fits, and none ends while the next character would still fit.
-- The function that chooses each call never starts a message at or after its expiry, or to a
-  recipient on record as opted out. It only picks the recipient's number on record, and only while
-  that's in service and under its limit by the segments counted so far.
-- No event undoes an opt-out.
-- The function that assigns numbers keeps a recipient's number if it's in service. Otherwise it picks
-  one in service with the least burden, if there is any.
+The proofs are about measuring a text, the state that the log's events build up, and the dispatcher
+that decides on those events and calls. They hold for every input.
 
-Only tested: finding the characters and their costs, recognizing a request to stop, working out
-burdens and predictions, receipts, and the bookkeeping that feeds those functions, such as counting
-every call and remembering each recipient's number. So is the rule that no message is lost or sent
-twice. The tests check the rules from outside on random stories, and run the whole program through
-simulated crashes, power cuts, and disk and carrier faults.
+**Splitting.** A text goes in the first encoding that has all its characters, at the table's costs.
+Its segments are runs of whole characters, and join up to the text. Each fits, and none ends while the
+next character would still fit. Measuring fails only for the reason that it gives. A queued message has
+the id, recipient, expiry and text that were submitted. Where one character ends is the unicode
+library's answer, and is only tested.
 
-Checked at run time: the expiry once more just before a first segment's call, and that the log adds
-up when it's read.
+**The limit.** A number has one call open at most. A call stays open until its answer is recorded, and
+is then counted once, on its own number, 10 s later if the answer was lost. Nothing else changes the
+count. A call is only begun by a number that's in the pool, in service, and under the pool's limit by
+that count. That the worker reports each answer truly, after its call has ended, is only tested.
+
+**The same number.** A recipient's number goes on record when a message of theirs is queued or moved,
+and the dispatcher never changes it while that number is in service. Each call comes from the number
+on record. A recipient who needs a number gets one in service with the least burden. Working out the
+burdens is only tested, and so is following the input's service changes.
+
+**Expiry and opt-out.** The dispatcher never starts a message at or after its expiry, or to a
+recipient on record as opted out, and no event undoes an opt-out. Recognizing a request to stop, and
+who made it, is only tested.
+
+**Order and progress.** Each number sends in the order that messages joined its queue, and a moved
+message joins at the back. Whenever the dispatcher is asked for calls, it begins every one that's due
+(`is_due` in src/rules.stet). Asking it on time, the rests after failures, and moving or giving up a
+message that can't go are only tested.
+
+**One outcome.** No id is queued twice. A message stays queued until its outcome is recorded, and
+never comes back. It goes on to its next segment when one is accepted, and only then. That it does
+reach an outcome, and that the outcome is true, is only tested.
+
+**Only tested,** besides: predictions, receipts, reading the input, the clocks, the HTTP calls, and
+writing and replaying the log, so all that a rule needs to survive a restart.
+- Random stories of messages, answers, receipts, opt-outs, outages, crashes and changed pools are
+  checked from outside. That covers the rules, each choice of number, each reason for refusing a message
+  or giving it up, and each `predicted_start`. Their calls are reported to take no time, so the allowance
+  for a slow carrier, which is approximate, only has example tests.
+- The whole program is run through simulated crashes, power cuts, and disk and carrier faults.
+
+**Checked at run time:** the expiry once more just before a first segment's call, that the unicode
+library leaves none of a text over, and that each event fits those before it, both when it's recorded
+and when the log is read.
