@@ -260,6 +260,20 @@ test "a disk that's slow doesn't make a message start late" {
   })
 }
 
+test "a disk that's slow doesn't make a message start after an opt-out" {
+  with_carrier(() => {
+    process = start_command(command)
+    wait(1s)
+    set_disk_fault(:slow(3s))
+    process.type_text(message("a", ann))
+    wait(1s)
+    process.type_text(stop(ann))
+    process.close_input()
+    expect process.wait_for_exit(1m) == 0 and taken() == ""
+    expect story("a") == "queued sending deferred unsent (opted_out)"
+  })
+}
+
 test "nothing is sent that can't be logged" {
   with_carrier(() => {
     process = start_command(command)
