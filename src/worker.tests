@@ -274,6 +274,41 @@ test "a disk that's slow doesn't make a message start after an opt-out" {
   })
 }
 
+// Something after which number 1 mustn't start a message to Ann.
+type Veto = opt_out | out_of_service | signal
+
+test "however slow the disk is, nothing starts once the worker has been told that it mustn't" (
+  veto: Veto,
+  disk_delay: u8,
+  veto_delay: u8,
+  is_behind_other_input: Bool,
+) {
+  with_carrier(() => {
+    process = start_command(command)
+    wait(1s)
+    set_disk_fault(:slow(1s * (disk_delay % 4 + 1)))
+    process.type_text(message("a", ann) + message("b", ann))
+    wait(500ms + 1s * (veto_delay % 24))
+
+    vetoed_at = Moment.from_ms(checkpoint().at)
+    if is_behind_other_input { process.type_text(" ".repeat(40_000) + "\n") }
+    match veto {
+      :opt_out => process.type_text(stop(ann))
+      :out_of_service =>
+        process.type_text(line(:service(inputs.Service { number: "1", in_service: false })))
+      :signal => process.signal(:term)
+    }
+
+    process.close_input()
+    expect process.wait_for_exit(2m) == 0
+    for _, call in Peers.taken {
+      expect call.from != "1" or Peers.arrivals[call.id][0] <= vetoed_at
+    }
+
+    if veto is :out_of_service { expect Peers.taken.size == 2 }
+  })
+}
+
 test "nothing is sent that can't be logged" {
   with_carrier(() => {
     process = start_command(command)
