@@ -27,6 +27,8 @@
 - A message starts when the worker begins its first call, which has to be strictly before its expiry.
 - An opt-out counts from when the worker reads it. Input that's already waiting is read before more
   is sent, so a flood of input holds sending back while it lasts.
+- A call is logged before it's made. If an opt-out, the expiry, the loss of its number or a signal
+  comes between the two, it's withdrawn: it's logged as `deferred`, and counts as a failed call.
 - A reply asks to stop if it begins with STOP, STOPALL, UNSUBSCRIBE, OPTOUT or REVOKE, is just CANCEL,
   END or QUIT, or has a phrase such as "please stop" (src/replies.stet). Case and punctuation don't
   matter. Only English is recognized.

@@ -211,6 +211,18 @@ pub fn Dispatcher.start_calls(edit self, now: Now) -> List<Call> {
   calls
 }
 
+// Whether a call from `start_calls` may be made, after what has been heard since.
+pub fn Dispatcher.still_permits(self, call: Call, now: Now) -> Bool {
+  claim if result and @known.messages.get(call.id) is some(queued) {
+    rules.is_in_service(@known, queued.from)
+      and @known.homes.get(queued.to) == queued.from
+      and (queued.segments_sent > 0 or not @known.opted_out.has(queued.to))
+  }
+
+  message = @known.messages[call.id]
+  not rules.is_stranded(@known, message) and rules.obstacle(@known, message, now) is none
+}
+
 // How a call ended.
 pub data Report {
   id: Text,

@@ -19,6 +19,12 @@ const chunk_bytes = 16_384
 // chunk, calls are held back until the next read, or for this long if there is none.
 const catch_up_time = 50ms
 
+// How long the reader is given to pass on input that came while the worker was busy.
+const glance_time = 1ms
+
+// After news that took longer than this to handle, the worker looks for more before it calls.
+const max_blind_time = 10ms
+
 type News = input(List<u8>) | input_ended | input_failed(Text) | answer(Report) | stop
 
 shared port Inbox = queue.Queue<News> { handle }
@@ -34,6 +40,7 @@ type Worker {
   began_monotonic: MonotonicTime,
   lines: streams.LineReader,
   held_until: MonotonicTime,
+  chosen: List<Call> = [],  // Calls that are open in the log, and haven't been made yet.
   is_stopping: Bool = false,
   is_input_open: Bool = true,
   is_input_sound: Bool = true,
@@ -114,16 +121,21 @@ fn Worker.now(self) -> Now {
   Now { wall: Clock.now(), steady: @began + (Clock.monotonic() - @began_monotonic) }
 }
 
+// A call is chosen in one round, and made at the start of the next. So it's in the log first, where
+// a crash can't hide it, and what came while the log was synced can still stop it.
 fn Worker.work(edit self) {
   @dispatcher.resume(@now())
   loop {
     hold = if @is_stopping { forever } else { @held_until - Clock.monotonic() }
-    @save_and_send(may_call: hold <= 0s)
+    if hold <= 0s or @is_stopping { @make_or_withdraw_calls() }
+
+    now = @now()
+    if hold <= 0s { @chosen = @dispatcher.start_calls(now) }
+    @log.save(@dispatcher.take_events(), now.wall)
     if @is_done() { return }
 
-    idle = if hold > 0s { hold } else { @dispatcher.idle_time(@now()) }
-    _ = tasks.limit_waits(idle, () => queue.wait_for_item(inbox))
-    for news in take queue.drain(inbox) { @hear(news) }
+    @wait_for_news(hold)
+    @hear_all()
   }
 }
 
@@ -132,14 +144,32 @@ fn Worker.is_done(self) -> Bool {
   not has_more and not @dispatcher.has_open_call()
 }
 
-// A call is in the log before it's made, so that a crash can't hide it from the next run.
-fn Worker.save_and_send(edit self, may_call: Bool) {
-  now = @now()
-  calls: List<Call> = if may_call { @dispatcher.start_calls(now) } else { [] }
-  @log.save(@dispatcher.take_events(), now.wall)
-  for call in take calls {
-    if not queue.try_put(outbox, call) { panic("a number has one call open at most") }
+fn Worker.make_or_withdraw_calls(edit self) {
+  for call in take replace(edit @chosen, []) {
+    if @is_stopping or not @dispatcher.still_permits(call, @now()) {
+      report = Report { id: call.id, answer: :deferred, detail: "it was withdrawn before the call" }
+      @dispatcher.finish(report, @now())
+    } else if not queue.try_put(outbox, call) {
+      panic("a number has one call open at most")
+    }
   }
+}
+
+fn Worker.wait_for_news(self, hold: Duration) {
+  if hold <= 0s and not @chosen.is_empty() {
+    _ = tasks.sleep(glance_time)
+  } else {
+    idle = if hold > 0s { hold } else { @dispatcher.idle_time(@now()) }
+    _ = tasks.limit_waits(idle, () => queue.wait_for_item(inbox))
+  }
+}
+
+fn Worker.hear_all(edit self) {
+  began = Clock.monotonic()
+  for news in take queue.drain(inbox) { @hear(news) }
+
+  ended = Clock.monotonic()
+  if ended - began > max_blind_time { @held_until = max(@held_until, ended + glance_time) }
 }
 
 fn Worker.hear(edit self, take news: News) {

@@ -374,7 +374,7 @@ test "a run doesn't build on lines that a failed sync left behind" {
 }
 
 test "a call that arrives after the worker was killed is within the limit too" {
-  faults = "crash(Net.connect, 2), slow(carrier_request, 1), order(73541153)"
+  faults = "crash(Net.connect, 2), slow(carrier_request, 1), order(2)"
   with_recovery(input => {
     killed = simulate(replay: faults, () => run_command(command, input: input))
 
