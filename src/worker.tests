@@ -208,6 +208,22 @@ test "a signal waits for the open call, and the next run carries on at the same 
   })
 }
 
+test "an opt-out that's half read at a signal isn't lost" {
+  with_carrier(() => {
+    process = start_command(command)
+    reply = stop(ann)
+    process.type_text(reply[..20])
+    wait(1s)
+    process.signal(:term)
+    wait(100ms)
+    process.type_text(reply[20..])
+    expect process.wait_for_exit(1s) == 0
+
+    expect run_command(command, input: message("a", ann)).exit_code == 0
+    expect story("a") == "refused (opted_out)"
+  })
+}
+
 test "an opt-out that's waiting behind other input is heard before anything is sent" {
   with_carrier(() => {
     process = start_command(command)
