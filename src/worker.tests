@@ -224,6 +224,27 @@ test "an opt-out that's half read at a signal isn't lost" {
   })
 }
 
+test "wherever a signal cuts the input, each line that was begun is handled or reported" {
+  people = [ann, bob]
+  input = people.map(person => stop(person)).join("")
+  (cut, does_rest_come) = (each(0..input.size), each(true, false))
+  with_carrier(() => {
+    process = start_command(command)
+    process.type_text(input[..cut])
+    wait(1s)
+    process.signal(:term)
+    wait(100ms)
+    if does_rest_come { process.type_text(input[cut..]) }
+
+    // Later lines are left unread, for whoever reads this input next.
+    expected = input[..cut].lines()
+      .map(begun => if does_rest_come or begun.ends_with("}") { "opted_out" } else { "bad_input" })
+    expect process.wait_for_exit(2s) == if expected.has("bad_input") { 1 } else { 0 }
+    expect log_text().lines().map(entry => json.parse(entry).at("event").text()).join(" ")
+      == expected.join(" ")
+  })
+}
+
 test "an opt-out that's waiting behind other input is heard before anything is sent" {
   with_carrier(() => {
     process = start_command(command)
