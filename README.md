@@ -15,8 +15,9 @@ Build it with `stet build`. demo/carrier.py plays the carrier, and prints each s
 For a real carrier, leave out `python3 demo/carrier.py`, and set CARRIER_URL and CARRIER_TOKEN.
 
 `run` ends when its input has ended and it has nothing more that it can send. At SIGTERM or Ctrl-C it
-only waits for open calls. The next run with the same `--log` carries on, even after a crash. It exits
-with 1 if any input was bad, 2 for a wrong option, file or setting, and 3 if it can't use the log.
+only waits for open calls, and up to 1 s for the rest of a line that it has begun to read. The next run
+with the same `--log` carries on, even after a crash. It exits with 1 if any input was bad or cut short,
+2 for a wrong option, file or setting, and 3 if it can't use the log.
 
 ## What you supply
 **The alphabet table** (demo/alphabet.json) lists encodings, and a text goes in the first that has

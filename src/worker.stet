@@ -25,6 +25,9 @@ const glance_time = 1ms
 // After news that took longer than this to handle, the worker looks for more before it calls.
 const max_blind_time = 10ms
 
+// After a signal, how long the rest of a half-read line is waited for.
+const line_grace_time = 1s
+
 type News = input(List<u8>) | input_ended | input_failed(Text) | answer(Report) | stop
 
 shared port Inbox = queue.Queue<News> { handle }
@@ -84,32 +87,47 @@ pub fn run(take letters: Alphabet, senders: Pool, api: Carrier, log_folder: Path
 }
 
 fn read_until_signal(signals: sockets.SignalQueue) {
-  signal = tasks.cancel_when(
-    () => signals.next(),
+  tasks.cancel_when(
+    () => if signals.next() is not none { _ = queue.put(inbox, :stop) },
     () => {
       read_input()
       _ = tasks.sleep(forever)
     },
   )
-
-  if signal is not none { _ = queue.put(inbox, :stop) }
 }
 
 fn read_input() {
+  var is_mid_line = false
   loop {
     news: News = match Stdin.read(chunk_bytes) {
       :ok(chunk) => :input(chunk)
       :closed => :input_ended
       :failed(e) => :input_failed("{e}")
       :malformed => :input_failed("the read broke")
-      :timed_out | :canceled => return
+      :timed_out | :canceled => break
     }
 
-    // What has been read is handed over even after a signal, since it can't be read again.
     is_last = news is not :input(_)
-    if not tasks.uncanceled(forever, () => queue.put(inbox, news)) or is_last { return }
+    is_mid_line = news is :input(chunk) and not chunk.ends_with("\n")
+    if not hand_over(news) or is_last { return }
   }
+
+  if is_mid_line {
+    _ = hand_over(:input(tasks.uncanceled(line_grace_time, read_rest_of_line)))
+  }
+
+  _ = hand_over(:input_ended)
 }
+
+// It goes a byte at a time, so that the next line is left whole for the next run.
+fn read_rest_of_line() -> List<u8> {
+  var rest = List<u8>()
+  while not rest.ends_with("\n") and Stdin.read(1) is :ok(byte) { rest.extend(byte) }
+  rest
+}
+
+// What has been read is handed over even after a signal, since it can't be read again.
+fn hand_over(take news: News) -> Bool { tasks.uncanceled(forever, () => queue.put(inbox, news)) }
 
 fn make_calls(api: Carrier) {
   while queue.pop(outbox) is :ok(call) {
@@ -140,7 +158,7 @@ fn Worker.work(edit self) {
 }
 
 fn Worker.is_done(self) -> Bool {
-  has_more = not @is_stopping and (@is_input_open or @dispatcher.has_work())
+  has_more = @is_input_open or (not @is_stopping and @dispatcher.has_work())
   not has_more and not @dispatcher.has_open_call()
 }
 
@@ -186,6 +204,7 @@ fn Worker.hear(edit self, take news: News) {
     :input_failed(reason) => {
       Log.line("textpace: can't read the input: {reason}")
       (@is_input_open, @is_input_sound) = (false, false)
+      @read_lines([])
     }
     :answer(report) => @dispatcher.finish(report, @now())
     :stop => @is_stopping = true
