@@ -17,3 +17,11 @@ test "a recipient has only one spelling" {
   to = each("15550001", "+1 5550001", "+015550001", "+", "", "+1234567890123456")
   expect message(to, "2027-01-01T00:00:00Z") fails json.Error { path: "to", .. }
 }
+
+fn reply(text: [u8]) -> Input {
+  parse(concat([`{"type":"reply","from":"+15550001","text":"`, text, `"}`]))
+}
+
+test "a reply that was cut inside an emoji is still heard" {
+  expect reply(`STOP \ud83d`) == :reply(Reply { from: "+15550001", text: "STOP \u{fffd}" })
+}
