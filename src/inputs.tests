@@ -25,3 +25,24 @@ fn reply(text: [u8]) -> Input {
 test "a reply that was cut inside an emoji is still heard" {
   expect reply(`STOP \ud83d`) == :reply(Reply { from: "+15550001", text: "STOP \u{fffd}" })
 }
+
+type Noise = escape(u16) | half_a_pair(u8) | byte(u8)
+
+fn Noise.written(self) -> List<u8> {
+  match self {
+    :escape(unit) => "\\u{unit.hex(4)}".into_bytes()
+    :half_a_pair(step) => Noise.escape(0xd800 + u16(step) * 8).written()
+    :byte(byte) => [byte | 0x80]
+  }
+}
+
+test "no broken character hides a request to stop" (noise: List<Noise>) {
+  text = concat(["STOP ", noise.flat_map(piece => piece.written())])
+  expect reply(text) is :reply(heard) and replies.asks_to_stop(heard.text)
+}
+
+test "a message with a broken character is refused, since it can't be sent as it was written" {
+  start = `{"type":"message","id":"a","to":"+15550001","expires":"2027-01-01T00:00:00Z","text":"`
+  noise = each(Noise.half_a_pair(0), Noise.byte(0xe9))
+  expect parse(concat([start, noise.written(), `"}`])) fails json.Error { .. }
+}
