@@ -34,6 +34,7 @@
   matter. Only English is recognized.
 - A message's `to` is a + and 7 to 15 digits. A reply's `from` may be punctuated in any way, but needs
   its country code.
+- A broken character in a reply is read as U+FFFD. In any other line it's bad input.
 - The least burdened number is the one that could start a message soonest. Ties go to fewer queued
   segments, then fewer recipients, then the pool's order.
 - A prediction counts the queue, less what has expired, the limit, any pause and how long recent calls

@@ -27,4 +27,11 @@ pub type Status = delivered | undelivered
 pub data Service { number: Text, in_service: Bool }
 
 // A carrier may add fields of its own, so unknown ones are skipped.
-pub fn parse(line: [u8]) -> Input { json.decode_strict<Input>(line, ignores_unknown_names: true) }
+pub fn parse(line: [u8]) -> Input {
+  json.decode_strict<Input>(line, ignores_unknown_names: true) catch e {
+    // A reply may ask to stop, so it's heard even with a broken character, which reads as U+FFFD.
+    if e.cause is :duplicate_name { fail e }
+    some(:reply(reply)) = json.try_decode<Input>(line.utf8_lossy()) else fail e
+    :reply(reply)
+  }
+}
