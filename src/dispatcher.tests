@@ -248,6 +248,13 @@ test "an opt-out during a first call keeps it from being tried again" {
   expect bench.news() == "a unconfirmed opted_out"
 }
 
+test "an opt-out counts if its number is written with a (0)" {
+  var bench = Bench([9])
+  bench.reply("+44 (0)7700 900123", "STOP")
+  bench.submit("a", "+447700900123")
+  expect bench.news() == "+447700900123 opted out; a refused opted_out"
+}
+
 test "any other reply is only logged" {
   var bench = Bench([9])
   bench.reply(ann, "Thanks")
