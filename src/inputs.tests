@@ -46,3 +46,8 @@ test "a message with a broken character is refused, since it can't be sent as it
   noise = each(Noise.half_a_pair(0), Noise.byte(0xe9))
   expect parse(concat([start, noise.written(), `"}`])) fails json.Error { .. }
 }
+
+test "a reply whose number plainly can't be read is reported, and isn't put down to another" {
+  from = each("07700 900123", "%2B12025550141", "anonymous")
+  expect parse(`{"type":"reply","text":"STOP","from":"` + from + `"}`) fails json.Error { .. }
+}

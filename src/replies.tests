@@ -56,3 +56,11 @@ test "these don't" {
 test "a number is recognized however it's written" {
   expect respell(each("+15550001", "15550001", "+1 (555) 000-1", "0015550001")) == "+15550001"
 }
+
+test "digits that aren't the number's own never turn it into another" {
+  (country, national) = each(("1", "2025550141"), ("44", "7700900123"), ("39", "0612345678"))
+  prefix = each("+", "", "00", "011 ", "0011 ", "tel:+", "sip:+")
+  middle = each("", " ", "-", " (0)")
+  suffix = each("", ";ext=2", " x12", "@192.0.2.1:5060")
+  expect respell("{prefix}{country}{middle}{national}{suffix}") == "+{country}{national}"
+}
