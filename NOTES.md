@@ -33,7 +33,8 @@
   END or QUIT, or has a phrase such as "please stop" (src/replies.stet). Case and punctuation don't
   matter. Only English is recognized.
 - A message's `to` is a + and 7 to 15 digits. A reply's `from` may be punctuated in any way, but needs
-  its country code.
+  its country code. A 00, 011 or 0011 before that, a "(0)", an extension and a host are ignored. One
+  that begins with any other 0 is bad input.
 - A broken character in a reply is read as U+FFFD. In any other line it's bad input.
 - The least burdened number is the one that could start a message soonest. Ties go to fewer queued
   segments, then fewer recipients, then the pool's order.

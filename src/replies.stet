@@ -34,13 +34,23 @@ fn spaced_words(text: Str) -> Text {
   spaced
 }
 
+// What's dialed in place of a +, with any that begins with another first.
+const exit_codes: List<Text> = ["0011", "011", "00"]
+
 // Spells a number as a message's recipient is spelled, however the carrier wrote it.
 pub fn respell(number: Str) -> Text {
-  var phone = "+"
-  for digit in number.chars {
-    // No country code begins with 0, so zeros at the start are a dialing prefix.
-    if digit is '1'..='9' or (digit == '0' and phone != "+") { phone.push_char(digit) }
+  var digits = ""
+  for sign in number.replace("(0)", "").chars {  // That zero is only dialed inside the country.
+    if sign is '0'..='9' {
+      digits.push_char(sign)
+    } else if not digits.is_empty() and (sign == '@' or unicode.is_letter(sign)) {
+      break  // A host or an extension follows.
+    }
   }
 
-  phone
+  for code in exit_codes {
+    if digits.strip_prefix(code) is some(rest) { return "+{rest}" }
+  }
+
+  "+{digits}"
 }
