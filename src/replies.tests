@@ -9,6 +9,7 @@ test "these ask to stop" {
       "Opt-out",
       "Quit.",
       "Wrong number, please stop",
+      "Wrong number. STOP",
       "I want to unsubscribe",
     )
   )
