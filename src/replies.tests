@@ -15,7 +15,7 @@ test "these ask to stop" {
   )
 }
 
-// The next three spell their words out, so that one that's lost from the code's lists is missed.
+// The next four spell their words out, so that one that's lost from the code's lists is missed.
 fn in_any_style(words: Str) -> Text {
   each(copy words, unicode.upper(words), " {words}!\n", words.replace(" ", " - "))
 }
@@ -24,6 +24,15 @@ test "each opener asks to stop, alone or with more after it" {
   opener = each("Stop", "StopAll", "Unsubscribe", "OptOut", "Opt out", "Revoke")
   expect asks_to_stop(in_any_style(opener + each("", " now, thanks")))
   expect not asks_to_stop("{opener}s are rare")
+}
+
+test "an opener that stands by itself asks to stop, whatever is said around it" (
+  earlier: Text,
+  later: Text,
+) {
+  opener = each("STOP", "stopall", "OptOut", "Revoke")
+  pause = each(". ", ", ", "!", "? ", "; ", ": ", " - ", "\n")
+  expect asks_to_stop(earlier + pause + opener + each("", pause + later))
 }
 
 test "each keyword asks to stop, but only alone" {
