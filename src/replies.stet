@@ -1,7 +1,8 @@
 // Makes sense of a reply. It errs toward stopping, as a missed opt-out is the worse mistake.
 import unicode
 
-// These ask to stop when a reply begins with them, as in "Stop texting me".
+// These ask to stop when a reply begins with them, as in "Stop texting me", or when they stand by
+// themselves, as in "Wrong number. STOP".
 const openers: List<Text> = ["stop", "stopall", "unsubscribe", "optout", "opt out", "revoke"]
 
 // These only do when they're the whole reply, since "Cancel my 3pm" is about something else.
@@ -16,8 +17,20 @@ const phrases: List<Text> = [
 pub fn asks_to_stop(text: Str) -> Bool {
   reply = spaced_words(text)
   openers.any(opener => reply.starts_with(" {opener} "))
+    or clauses(text).any(clause => is_just(clause, openers))
     or keywords.any(keyword => reply == " {keyword} ")
     or phrases.any(phrase => reply.contains(" {phrase} "))
+}
+
+const pauses = ascii_set(".,;:!?\n")
+
+fn clauses(text: Str) -> List<Str> {
+  text.split_text(" - ").list().flat_map(piece => piece.split_in(pauses).list())
+}
+
+// Whether the text is one of the choices, with no other word or number.
+fn is_just(text: Str, choices: [Text]) -> Bool {
+  choices.has(spaced_words(text).trim()) and not text.bytes.any(byte => byte.is_digit())
 }
 
 // The words in lower case, each with one space on either side, and nothing else.

@@ -59,7 +59,15 @@ test "each phrase asks to stop, wherever it stands" {
 
 test "these don't" {
   expect not asks_to_stop(
-    each("", "YES", "I'm at the bus stop", "Cancel my 3pm", "Stopping by", "End of the road")
+    each(
+      "",
+      "YES",
+      "I'm at the bus stop",
+      "Cancel my 3pm",
+      "Stopping by",
+      "End of the road",
+      "Main St, stop 5",
+    )
   )
 }
 
