@@ -71,6 +71,9 @@ test "these don't" {
   )
 }
 
+expect not asks_to_stop("Cancel 10:30")
+expect not asks_to_stop("Liked “See you tomorrow at 9:30. Reply STOP to opt out.”")
+
 test "a number is recognized however it's written" {
   expect respell(each("+15550001", "15550001", "+1 (555) 000-1", "0015550001")) == "+15550001"
 }
