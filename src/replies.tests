@@ -74,6 +74,34 @@ test "these don't" {
 expect not asks_to_stop("Cancel 10:30")
 expect not asks_to_stop("Liked “See you tomorrow at 9:30. Reply STOP to opt out.”")
 
+test "a keyword with a number is about something else" (first: u8, second: u8) {
+  keyword = each("Cancel", "End", "Quit")
+  number = "{first}{each("", ":", "/", ".")}{second}"
+  expect not asks_to_stop("{keyword} {number}") and not asks_to_stop("{number} {keyword}")
+}
+
+test "what a reaction quotes is never a request, though what's added to it may be" (ours: Text) {
+  reaction = each(
+    "Liked",
+    "Loved",
+    "Disliked",
+    "Laughed at",
+    "Emphasized",
+    "Emphasised",
+    "Questioned",
+    "Reacted 👍 to",
+    "👍 to",
+    "Removed a like from",
+  )
+  quoted = ours + each(". Reply STOP to opt out.", ". To unsubscribe, text: STOP")
+  reply = reaction + each(" “{quoted}”", " \"{quoted}\"")
+  expect not asks_to_stop(reply) and asks_to_stop("{reply} STOP")
+}
+
+test "a request in the sender's own quotes still counts" {
+  expect asks_to_stop(each(`I want to "opt out"`, `To "unsubscribe"`, "I said “please stop”"))
+}
+
 test "a number is recognized however it's written" {
   expect respell(each("+15550001", "15550001", "+1 (555) 000-1", "0015550001")) == "+15550001"
 }
