@@ -31,7 +31,8 @@
   comes between the two, it's withdrawn: it's logged as `deferred`, and counts as a failed call.
 - A reply asks to stop if STOP, STOPALL, UNSUBSCRIBE, OPTOUT or REVOKE begins it or stands by itself,
   as in "Wrong number. STOP". So does one that's just CANCEL, END or QUIT, or has a phrase such as
-  "please stop" (src/replies.stet). Case doesn't matter. Only English is recognized.
+  "please stop" (src/replies.stet). Case doesn't matter. Only English is recognized. The text that a
+  phone's reaction quotes, as in Liked “…”, doesn't count.
 - A message's `to` is a + and 7 to 15 digits. A reply's `from` may be punctuated in any way, but needs
   its country code. A 00, 011 or 0011 before that, a "(0)", an extension and a host are ignored. One
   that begins with any other 0 is bad input.

@@ -14,12 +14,35 @@ const phrases: List<Text> = [
   "opt out", "opt me out",
 ]
 
-pub fn asks_to_stop(text: Str) -> Bool {
+// A phone sends a reaction as one of these and then our own text, which may say "opt out", in
+// quotes.
+const reactions: List<Text> = [
+  "liked", "loved", "disliked", "laughed at", "emphasized", "emphasised", "questioned",
+  "reacted to",
+]
+
+pub fn asks_to_stop(received: Str) -> Bool {
+  text = own_words(received)
   reply = spaced_words(text)
   openers.any(opener => reply.starts_with(" {opener} "))
     or clauses(text).any(clause => is_just(clause, openers))
-    or keywords.any(keyword => reply == " {keyword} ")
+    or is_just(text, keywords)
     or phrases.any(phrase => reply.contains(" {phrase} "))
+}
+
+// The reply, less any reaction that it begins with.
+fn own_words(received: Str) -> Text {
+  text = received.replace("“", `"`).replace("”", `"`)
+  (lead, some(rest)) = text.cut('"') else return text
+  (_, some(added)) = rest.cut_last('"') else return text
+  if is_reaction(lead) { added } else { text }
+}
+
+fn is_reaction(lead: Str) -> Bool {
+  words = spaced_words(lead)
+  reactions.has(words.trim())
+    or (words == " to " and not lead.is_ascii())  // It's an emoji, and then "to".
+    or (words.starts_with(" removed ") and words.ends_with(" from "))
 }
 
 const pauses = ascii_set(".,;:!?\n")
