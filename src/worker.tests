@@ -29,7 +29,9 @@ FakeCarrier is Peers {
 
     // Each number may send one segment in ten seconds.
     now = Clock.monotonic()
-    if @last_call.put(call.from, now) is some(before) { expect now - before >= 10s }
+    if @last_call.put(call.from.trim_prefix("+"), now) is some(before) {
+      expect now - before >= 10s
+    }
 
     @arrivals.get_or_insert(call.id, []).push(request.at)
     @taken[request.header("idempotency-key") else panic("a call has a key")] = call
@@ -39,11 +41,16 @@ FakeCarrier is Peers {
 
 with Peers = FakeCarrier {}
 
+fn pool_file(numbers: [Str]) -> Text {
+  json.encode(Pool {
+    numbers: numbers.map(number => pool.Sender { number, segments: 1, per_seconds: 10 }),
+  })
+}
+
 fn with_carrier(scene: fn()) {
-  numbers = ["1", "2"].map(number => pool.Sender { number, segments: 1, per_seconds: 10 })
-  pool_file = json.encode(Pool { numbers })
+  senders = pool_file(["1", "2"])
   variables: [Str] = ["CARRIER_URL={peer_address("carrier")}", "CARRIER_TOKEN=placeholder"]
-  files: [(Str, [u8])] = [("alphabet.json", demo_table), ("pool.json", pool_file)]
+  files: [(Str, [u8])] = [("alphabet.json", demo_table), ("pool.json", senders)]
   scenarios.run(main.main, autostart: false, settings: variables, files: files, scene)
 }
 
@@ -269,6 +276,15 @@ test "between runs the pace goes by the log's times, even if the clock was set b
     wait(left - 1s)
     expect story("b") == "queued"
     expect process.wait_for_exit(2s) == 0 and taken() == "a/1 from 1; b/1 from 1"
+  })
+}
+
+test "a number that gains a + between runs keeps its limit and its recipients" {
+  with_carrier(() => {
+    expect run_command(command, input: message("a", ann) + message("b", bob)).exit_code == 0
+    write_file("pool.json", pool_file(["+1", "+2"]))
+    expect run_command(command, input: message("c", bob)).exit_code == 0
+    expect taken() == "a/1 from 1; b/1 from 2; c/1 from +2"
   })
 }
 
