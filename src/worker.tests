@@ -63,6 +63,10 @@ fn message(id: Str, to: Str, text: Str = "hi", lasts: Duration = 1h) -> Text {
 
 fn stop(from: Str) -> Text { line(:reply(inputs.Reply { from, text: "STOP" })) }
 
+fn out_of_service(number: Str) -> Text {
+  line(:service(inputs.Service { number, in_service: false }))
+}
+
 // What the carrier has, in brief.
 fn taken() -> Text {
   Peers.taken.map((_, call) => "{call.id}/{call.part} from {call.from}").sorted().join("; ")
@@ -288,6 +292,23 @@ test "a number that gains a + between runs keeps its limit and its recipients" {
   })
 }
 
+test "a + never changes which number is meant, in any run's pool file or input" {
+  with_carrier(() => {
+    runs = [
+      message("a", ann) + message("b", bob),
+      message("c", bob),
+      out_of_service(each("1", "+1")),
+      message("d", ann),
+    ]
+    for input in runs {
+      write_file("pool.json", pool_file(each(["1", "+2"], ["+1", "2"])))
+      expect run_command(command, input: input) == CommandResult {}
+    }
+
+    expect taken().replace("+", "") == "a/1 from 1; b/1 from 2; c/1 from 2; d/1 from 2"
+  })
+}
+
 test "a second worker can't use the same log" {
   with_carrier(() => {
     first = start_command(command)
@@ -347,8 +368,7 @@ test "however slow the disk is, nothing starts once the worker has been told tha
     if is_behind_other_input { process.type_text(" ".repeat(40_000) + "\n") }
     match veto {
       :opt_out => process.type_text(stop(ann))
-      :out_of_service =>
-        process.type_text(line(:service(inputs.Service { number: "1", in_service: false })))
+      :out_of_service => process.type_text(out_of_service("1"))
       :signal => process.signal(:term)
     }
 
