@@ -11,8 +11,6 @@
 - **What is a character?** What a person sees as one, so a flag or a letter with its accents stays
   in one segment.
 - **How is the carrier reached?** The spec names no protocol. README.md gives the one chosen here.
-- **Is a number the same one if the pool file adds or drops its +?** Between runs it's taken for a new
-  number, with a fresh limit and no recipients, so keep its spelling.
 
 ## Rules that must always hold
 1. No number sends more segments than its limit allows, in any stretch of time.
@@ -52,6 +50,7 @@
   other queues, and those recipients don't move back. A message that may have started is given up.
 - A number stays out of service across restarts. With none in service, new messages are refused and
   queued ones wait, for the next run if the input has ended.
+- A sending number is the same one with or without its +. Calls use the pool file's spelling.
 - A limit that's changed between runs also counts the calls that were made before.
 - The first receipt for a segment stands. `delivered` can come before `sent`, or after `unconfirmed`.
 - Setting the clock during a run moves expiries, but not the pace. Between runs, the pace goes by the

@@ -62,7 +62,7 @@ fn Dispatcher.handle(edit self, input: Input, now: Now) {
 }
 
 fn Dispatcher.set_service(edit self, service: inputs.Service, now: Now) {
-  inputs.Service { number, in_service } = service
+  (number, in_service) = (@known.spelling_of(service.number), service.in_service)
   if @known.lines.get(number)?.is_in_pool != true { fail NotInPool {} }
   if rules.is_in_service(@known, number) == in_service { return }
 

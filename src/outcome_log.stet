@@ -56,8 +56,10 @@ fn replay(file: io.File, edit known: State, now: Moment) -> Size {
     }
 
     if spoiled is none {
+      event = respelled(entry.event.value, known)
+
       // An entry seems to be from the future if the clock has been set back since.
-      known.apply(entry.event.value, min(entry.at, now)) catch _ { fail damaged }
+      known.apply(event, min(entry.at, now)) catch _ { fail damaged }
       intact = lines.at
     } else if entry.batch > intact {
       fail damaged
@@ -65,6 +67,19 @@ fn replay(file: io.File, edit known: State, now: Moment) -> Size {
   }
 
   intact
+}
+
+// An earlier run's pool file may have spelled the sending number another way.
+fn respelled(take event: Event, known: State) -> Event {
+  match edit event {
+    :queued(queued) => queued.from = known.spelling_of(queued.from)
+    :sending(sending) => sending.from = known.spelling_of(sending.from)
+    :moved(moved) => moved.from = known.spelling_of(moved.from)
+    :service(service) => service.number = known.spelling_of(service.number)
+    else => {}
+  }
+
+  event
 }
 
 fn read_whole<T: Json + Owned>(line: [u8]) -> T? {

@@ -118,6 +118,14 @@ pub fn State.new(senders: Pool) -> State {
   }
 }
 
+// A number is the same one with or without its +. This is how `lines` has it, if it does.
+pub fn State.spelling_of(self, number: Str) -> Text {
+  if @lines.has(number) { return number }
+
+  other: Text = if number.strip_prefix("+") is some(digits) { digits } else { "+{number}" }
+  if @lines.has(other) { other } else { number }
+}
+
 pub fn State.queued_for(self, recipient: Str) -> List<Text> {
   @waiting.get(recipient)?.values() else []
 }

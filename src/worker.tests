@@ -309,6 +309,21 @@ test "a + never changes which number is meant, in any run's pool file or input" 
   })
 }
 
+test "a log that has both spellings of a number is read after that number has left the pool" {
+  with_carrier(() => {
+    process = start_command(command, piped_input: message("a", ann, "x".repeat(161)))
+    wait(1s)
+    process.signal(:term)
+    expect process.wait_for_exit(1s) == 0
+    for number in ["+1", "2"] {
+      write_file("pool.json", pool_file([number]))
+      expect run_command(command) == CommandResult {}
+    }
+
+    expect taken() == "a/1 from 1; a/2 from +1"
+  })
+}
+
 test "a second worker can't use the same log" {
   with_carrier(() => {
     first = start_command(command)
