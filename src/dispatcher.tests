@@ -295,6 +295,16 @@ test "a receipt may overtake the carrier's answer, but not the call" {
   expect bench.news() == "a/1 ignored; a on 1 at 0; a/1 ignored; a/1 from 1; a delivered; a sent"
 }
 
+test "a message is finished if a receipt shows that its first segment arrived" {
+  var bench = Bench([1])
+  bench.submit("a", ann, "xy", lasts: 5s)
+  bench.step(:lost)
+  bench.receipt("a", 1)
+  _ = bench.news()
+  bench.drain()
+  expect bench.news() == "a/2 from 1; a sent"
+}
+
 // ## Numbers out of service
 
 test "a queue moves off a number that goes out of service, and doesn't move back" {
