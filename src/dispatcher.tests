@@ -558,6 +558,18 @@ fn Onlooker.end_call(edit self, call: Call, answer: events.Answer, now: Moment) 
     rest = [1s, 2s, 4s, 8s, 16s].get(@pending[at].failures.size - 1) else 30s
     @rests_until[call.from] = now + rest
   }
+
+  @settle_doubt(call.id)
+}
+
+// A segment that has arrived was accepted, even if the answer that said so was lost.
+fn Onlooker.settle_doubt(edit self, id: Str) {
+  at = @pending.find_where(message => message.id == id and message.failures.has(:lost)) else return
+  part = @received[id].size + 1
+  if not @is_in_call(id) and @receipts.has(inputs.Receipt { id, part, status: :delivered }) {
+    @received[id] = @submitted[id].text[..part]
+    @pending[at].failures.clear()
+  }
 }
 
 fn Onlooker.answer(edit self, edit bench: Bench, number: Number, answer: events.Answer) {
@@ -690,7 +702,13 @@ fn Onlooker.verdict(edit self, heard: inputs.Receipt) -> Event {
 fn Onlooker.receipt(edit self, edit bench: Bench, heard: inputs.Receipt) {
   bench.handle(:receipt(heard))
   verdict = @verdict(heard)
-  expect bench.dispatcher.unsaved == [verdict]
+  had = @received.get(heard.id)?.size
+  @settle_doubt(heard.id)
+  if @received.get(heard.id)?.size == had {
+    expect bench.dispatcher.unsaved == [verdict]
+  } else {
+    expect bench.dispatcher.unsaved[0] == verdict  // `read` checks those that follow from it.
+  }
 }
 
 // Kills the worker, and starts another on its log.
