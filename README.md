@@ -52,6 +52,7 @@ opt-outs, conversations and queued messages. It holds the texts, so only its own
 | `duplicate` | Its id was queued before, so this copy was skipped |
 | `moved` | Its number went out of service, and it has another |
 | `sending`, `answered` | One call to the carrier began, or ended |
+| `confirmed` | A segment's answer was lost, but its receipt says that it arrived, so it counts as accepted |
 | `sent` | The carrier accepted all its `segments` |
 | `unsent` | It was given up for a `reason`, after `segments_sent` |
 | `unconfirmed` | The same, but an answer was lost, so one more segment may have gone |

@@ -28,6 +28,9 @@ fn Dispatcher.record(edit self, take event: Event, now: Now) {
     }
   }
 
+  // Only its answer ends a call.
+  claim old event is :answered(_) or keeps_calls(old @known, @known)
+
   @known.apply(event, now.steady) catch _ { panic("the dispatcher's own events fit its state") }
   @unsaved.push(event)
 }
@@ -56,7 +59,10 @@ fn Dispatcher.handle(edit self, input: Input, now: Now) {
   match input {
     :message(submission) => @record(@admission(submission, now), now)
     :reply(reply) => @hear(reply, now)
-    :receipt(receipt) => @record(@meaning_of(receipt), now)
+    :receipt(receipt) => {
+      @record(@meaning_of(receipt), now)
+      if @known.messages.has(receipt.id) { @review(receipt.id, now) }
+    }
     :service(service) => @set_service(service, now)
   }
 }
@@ -129,6 +135,11 @@ table refusal_for(problem: alphabet.Unsendable) -> Refusal {
 // Gives a message its outcome if it has reached one, or moves it if it's stranded. One that's in a
 // call waits for the answer.
 fn Dispatcher.review(edit self, id: Str, now: Now) {
+  if @known.messages[id].can_be_confirmed() {
+    part = @known.messages[id].segments_sent + 1
+    @record(:confirmed(events.Receipt { id, part }), now)
+  }
+
   message = @known.messages[id]
   if message.is_in_call { return }
 

@@ -78,7 +78,7 @@ fn brief(event: Event) -> Text? {
     :refused(refused) => "{refused.id} refused {refused.reason.name}"
     :duplicate(duplicate) => "{duplicate.id} duplicate"
     :sending(sending) => "{sending.id}/{sending.part} from {sending.from}"
-    :answered(_) | :service(_) | :bad_input(_) => none
+    :answered(_) | :confirmed(_) | :service(_) | :bad_input(_) => none
     :moved(moved) =>
       "{moved.id} moved to {moved.from} at {(moved.predicted_start - start).seconds()}"
     :part_delivered(receipt) => "{receipt.id}/{receipt.part} arrived"
@@ -303,6 +303,18 @@ test "a message is finished if a receipt shows that its first segment arrived" {
   _ = bench.news()
   bench.drain()
   expect bench.news() == "a/2 from 1; a sent"
+}
+
+test "a receipt that comes during a second try counts, whatever that try's answer is" {
+  var bench = Bench([9])
+  bench.submit("a", ann)
+  bench.step(:lost)
+  bench.elapsed = 1s
+  _ = bench.start_calls()
+  _ = bench.news()
+  bench.receipt("a", 1)
+  bench.answer("a", each(events.Answer.all))
+  expect bench.news() == "a delivered; a sent"
 }
 
 // ## Numbers out of service

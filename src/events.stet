@@ -7,6 +7,7 @@ pub type Event =
   | duplicate(Duplicate)
   | sending(Sending)
   | answered(Answered)
+  | confirmed(Receipt)  // A receipt stands in for a segment's lost answer.
   | sent(Sent)
   | unsent(Dropped)
   | unconfirmed(Dropped)

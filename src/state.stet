@@ -80,11 +80,21 @@ pub data Message {
   // The rest is about its next segment.
   is_in_call: Bool = false,
   is_in_doubt: Bool = false,  // An answer was lost, so the carrier may have it.
+  has_arrived: Bool = false,  // A receipt says that it was delivered.
   is_rejected: Bool = false,
   failures: Size = 0,
 }
 
 pub fn Message.segments_left(self) -> Int { @segments.size - @segments_sent }
+
+// Whether a receipt has shown that the carrier took a segment whose answer was lost.
+pub fn Message.can_be_confirmed(self) -> Bool { @is_in_doubt and @has_arrived and not @is_in_call }
+
+fn Message.go_to_next_segment(edit self) {
+  @segments_sent += 1
+  @failures = 0
+  (@is_in_doubt, @has_arrived, @is_rejected) = (false, false, false)
+}
 
 // A message that has started outlives its expiry, unless a segment keeps failing.
 pub fn Message.can_expire(self) -> Bool { @segments_sent == 0 or @failures >= max_failures }
@@ -152,11 +162,13 @@ pub fn State.apply(edit self, event: Event, at: Moment) {
     :queued(queued) => @add_message(queued)
     :sending(sending) => @begin_call(sending)
     :answered(answered) => @end_call(answered, at)
+    :confirmed(receipt) => @confirm(receipt)
     :sent(sent) => _ = @dequeue(sent.id)
     :unsent(dropped) | :unconfirmed(dropped) => _ = @dequeue(dropped.id)
     :opted_out(reply) => _ = @opted_out.add(reply.from)
-    :part_delivered(receipt) => @add_receipt(receipt, settles: false)
-    :delivered(receipt) | :undelivered(receipt) => @add_receipt(receipt, settles: true)
+    :part_delivered(receipt) => @add_arrival(receipt, settles: false)
+    :delivered(receipt) => @add_arrival(receipt, settles: true)
+    :undelivered(receipt) => @add_receipt(receipt, settles: true)
     :service(service) => if edit @lines.get(service.number) is some(line) {
       line.is_in_service = service.in_service and line.is_in_pool
     }
@@ -241,11 +253,10 @@ fn State.end_call(edit self, answered: events.Answered, at: Moment) {
   line.window.count(if answered.answer is :lost { at + time_in_transit } else { at })
   line.paused_until = at + Duration.from_ms(answered.pause_ms)
 
-  message.failures = if answered.answer is :accepted { 0 } else { message.failures + 1 }
+  if answered.answer is not :accepted { message.failures += 1 }
   match answered.answer {
     :accepted => {
-      message.segments_sent += 1
-      message.is_in_doubt = false
+      message.go_to_next_segment()
       line.backlog -= 1
       line.call_time = (line.call_time * 7 + Duration.from_ms(answered.took_ms)) / 8
     }
@@ -255,6 +266,24 @@ fn State.end_call(edit self, answered: events.Answered, at: Moment) {
   }
 
   if message.can_expire() { _ = @expiries.add((message.expires, answered.id)) }
+}
+
+fn State.confirm(edit self, receipt: events.Receipt) {
+  claim if succeeds { follows(old self, :confirmed(receipt), self) }
+
+  edit message = @messages.get(receipt.id) else fail Misfit {}
+  if not message.can_be_confirmed() or receipt.part != message.segments_sent + 1 { fail Misfit {} }
+
+  message.go_to_next_segment()
+  @lines[message.from].backlog -= 1
+  _ = @expiries.remove((message.expires, receipt.id))
+}
+
+fn State.add_arrival(edit self, receipt: events.Receipt, settles: Bool) {
+  @add_receipt(receipt, settles)
+  if edit @messages.get(receipt.id) is some(message) and receipt.part == message.segments_sent + 1 {
+    message.has_arrived = true
+  }
 }
 
 fn State.add_receipt(edit self, receipt: events.Receipt, settles: Bool) {

@@ -41,12 +41,16 @@ spec fn adds_no_other(was: State, event: Event, now: State) -> Bool {
 }
 
 // A message stays until its outcome, and keeps its place unless it's moved. It goes on to its next
-// segment when the carrier accepts one, and only then.
+// segment when an answer or a receipt shows that the carrier accepted one, and only then.
 spec fn keeps_messages(was: State, event: Event, now: State) -> Bool {
   every id, earlier in was.messages {
     if now.messages.get(id) is some(message) {
-      is_accepted =
-        event is :answered(answered) and answered.id == id and answered.answer is :accepted
+      is_accepted = match event {
+        :answered(answered) => answered.id == id and answered.answer is :accepted
+        :confirmed(receipt) => receipt.id == id and earlier.is_in_doubt and earlier.has_arrived
+        else => false
+      }
+
       is_moved = event is :moved(moved) and moved.id == id
       not is_outcome(event, id)
         and message.has_contents_of(earlier)
