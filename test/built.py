@@ -68,6 +68,26 @@ def large_queue():
     assert not calls and events["refused"] == 1, events
 
 
+def service_changes():
+    """A service line costs little, however much is queued on the other numbers."""
+    count, spares = 50_000, [str(i) for i in range(1, 200)]
+
+    def service(in_service):
+        return [{"type": "service", "number": spare, "in_service": in_service} for spare in spares]
+
+    def cpu_seconds(log, changes):
+        lines = service(False) + [message(i, 0, "Hi") for i in range(count)] + changes
+        lines.append({"type": "reply", "from": phone(0), "text": "STOP"})
+        before = os.times().children_user
+        run(write_pool(200, 1), log, lines)
+        return os.times().children_user - before
+
+    steady = cpu_seconds("steady", [])
+    changing = cpu_seconds("changing", (service(True) + service(False)) * 3)
+    assert changing < 3 * steady + 1, (steady, changing)
+
+
 the_demo()
 real_pace()
 large_queue()
+service_changes()
