@@ -73,7 +73,12 @@ fn Dispatcher.set_service(edit self, service: inputs.Service, now: Now) {
   if rules.is_in_service(@known, number) == in_service { return }
 
   @record(:service(events.Service { number, in_service }), now)
-  @review_all(now)
+
+  // Messages may have been waiting on other numbers too, for want of one in service.
+  @review_queues(
+    @known.lines.keys().filter(other => other == number or not rules.is_in_service(@known, other)),
+    now,
+  )
 }
 
 fn Dispatcher.hear(edit self, heard: inputs.Reply, now: Now) {
@@ -160,8 +165,9 @@ fn Dispatcher.review(edit self, id: Str, now: Now) {
   }
 }
 
-fn Dispatcher.review_all(edit self, now: Now) {
-  queued = @known.messages.map((id, message) => (message.ticket, copy id)).sorted()
+fn Dispatcher.review_queues(edit self, numbers: [Text], now: Now) {
+  ids = numbers.flat_map(number => @known.lines[number].queue.values())
+  queued = ids.map(id => (@known.messages[id].ticket, copy id)).sorted()
   for (_, id) in queued { @review(id, now) }
 }
 
@@ -266,7 +272,7 @@ pub fn Dispatcher.resume(edit self, now: Now) {
     @finish(Report { id, answer: :lost, detail: "the worker was stopped" }, now)
   }
 
-  @review_all(now)
+  @review_queues(@known.lines.keys(), now)
 }
 
 // How long it is until `start_calls` has something to do, if nothing else happens.
