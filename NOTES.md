@@ -11,6 +11,23 @@
 - **What is a character?** What a person sees as one, so a flag or a letter with its accents stays
   in one segment.
 - **How is the carrier reached?** The spec names no protocol. README.md gives the one chosen here.
+- **May one bad message hold up its number?** It does. If the carrier always answers it with, say, 404
+  or 500, it's tried until its own expiry while those behind it expire. Giving up sooner would throw
+  messages away when the token or the URL is wrong.
+- **Which replies ask to stop?** The word lists below are a guess. They miss "Don't text me again",
+  "remove me" and "just stop", and they opt out "Please stop by the back door" for good.
+- **Can a reply's number come without its country code?** It's assumed not. A STOP from (202) 555-0141
+  is put down to +2025550141, and its sender still gets texts. A default country would mend that.
+- **How exact must a prediction be?** It counts queued messages that will expire before their turn, so
+  after a long pause it refuses some that would have gone. It's too hopeful until it has learned that
+  the carrier is slow, and just after a lost call. Being exact means going through the queue each time.
+- **Must a recipient's messages stay in order when their number leaves service?** One that was in a
+  call moves after the rest, so an old code can follow a new one. The rest could wait for that call.
+- **Should the worker start if the end of its log is unreadable?** It does, as that's what a power cut
+  leaves. A disk fault there looks the same, and can lose opt-outs. It could wait for an operator.
+- **How long may Retry-After rest a number?** Up to a day, across restarts, and its recipients wait.
+- **How long is the log kept?** For ever, texts and all, so memory and the time to start keep growing.
+  Trimming it needs a limit on how late a receipt or a repeated id may come.
 
 ## Rules that must always hold
 1. No number sends more segments than its limit allows, in any stretch of time.
@@ -55,6 +72,6 @@
 - The first receipt for a segment stands. `delivered` can come before `sent`, or after `unconfirmed`.
 - Setting the clock during a run moves expiries, but not the pace. Between runs, the pace goes by the
   times in the log.
-- Damage in the log's last batch of lines is taken for a crash's, and dropped with a warning. Damage
-  anywhere else keeps the worker from starting. Only one worker at a time can use a log, and workers
-  with different logs mustn't share numbers.
+- Damage in the log keeps the worker from starting if a line of a later batch can still be read.
+  Otherwise it's taken for a crash's, and all from there on is dropped with a warning.
+- Only one worker at a time can use a log, and workers with different logs mustn't share numbers.

@@ -86,7 +86,8 @@ burdens is only tested, and so is following the input's service changes.
 
 **Expiry and opt-out.** The dispatcher never starts a message at or after its expiry, or to a
 recipient on record as opted out, and no event undoes an opt-out. Recognizing a request to stop, and
-who made it, is only tested.
+who made it, is only tested. So is hearing one that comes while a call is being logged, in time to
+withdraw that call.
 
 **Order and progress.** Each number sends in the order that messages joined its queue, and a moved
 message joins at the back. Whenever the dispatcher is asked for calls, it begins every one that's due
@@ -94,8 +95,8 @@ message joins at the back. Whenever the dispatcher is asked for calls, it begins
 message that can't go are only tested.
 
 **One outcome.** No id is queued twice. A message stays queued until its outcome is recorded, and
-never comes back. It goes on to its next segment when one is accepted, and only then. That it does
-reach an outcome, and that the outcome is true, is only tested.
+never comes back. It goes on to its next segment when one is recorded as accepted or `confirmed`, and
+only then. That it does reach an outcome, and that those records are true, is only tested.
 
 **Only tested,** besides: predictions, receipts, reading the input, the clocks, the HTTP calls, and
 writing and replaying the log, so all that a rule needs to survive a restart.
@@ -105,6 +106,6 @@ writing and replaying the log, so all that a rule needs to survive a restart.
   for a slow carrier, which is approximate, only has example tests.
 - The whole program is run through simulated crashes, power cuts, and disk and carrier faults.
 
-**Checked at run time:** the expiry once more just before a first segment's call, that the unicode
-library leaves none of a text over, and that each event fits those before it, both when it's recorded
-and when the log is read.
+**Checked at run time:** the expiry, the opt-outs and the number once more just before a call, that the
+unicode library leaves none of a text over, and that each event fits those before it, both when it's
+recorded and when the log is read.
