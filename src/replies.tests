@@ -32,8 +32,18 @@ test "an opener that stands by itself asks to stop, whatever is said around it" 
 ) {
   opener = each("STOP", "stopall", "OptOut", "Revoke")
   pause = each(". ", ", ", "!", "? ", "; ", ": ", " - ", "\n")
-  expect asks_to_stop(earlier + pause + opener + each("", pause + later))
+  rest = each("", pause + later)
+  expect asks_to_stop(earlier + pause + opener + rest) or is_in_reaction(earlier, rest)
 }
+
+// Whether what stands between these two is inside a reaction's quotes.
+fn is_in_reaction(earlier: Str, later: Str) -> Bool {
+  quotes = [`"`, "“", "”"]
+  quotes.any(quote => later.contains(quote))
+    and quotes.any(quote => earlier.cut_text(quote) is (lead, some(_)) and is_reaction(lead))
+}
+
+expect not asks_to_stop(`liked". STOP. "`) and asks_to_stop(`liked". STOP.`)
 
 test "each keyword asks to stop, but only alone" {
   keyword = each("Cancel", "End", "Quit")
